@@ -1,0 +1,52 @@
+// Small machines for the tests of every module.
+import ./machine { Machine }
+import ./registers { Reading }
+
+pub fn eyes(value: u8) -> Reading {
+  Reading.of(register => if register is :eyes { value } else { 0 })
+}
+
+pub fn dancing() -> Reading {
+  Reading.of(register => if register is :status { 1 } else { 0 })
+}
+
+// Dances once command 1 has been given `length` times in a row, and shows nothing until then.
+pub fn combination_lock(length: Int) -> Machine {
+  Machine.new(
+    2,
+    List.filled(length, eyes(0)) + [dancing()],
+    List.filled_by(2 * (length + 1), i => if i % 2 == 0 { 0 } else { u32(min(i / 2 + 1, length)) }),
+  )
+}
+
+// The plan of any machine with up to 8 states and 3 commands. There are only three readings, so
+// many states look alike, and some may be duplicates or out of reach.
+pub data Sketch { last_state: SketchState, has_three_commands: Bool, states: [SketchRow; 8] }
+pub data SketchRow { look: Look, targets: [SketchState; 3] }
+pub type SketchState = u8 where it < 8
+pub type Look = plain | awake | dancing
+
+pub fn Sketch.machine(self) -> Machine {
+  command_count = if @has_three_commands { 3 } else { 2 }
+  rows = @states[..@last_state + 1]
+  Machine.new(
+    command_count,
+    rows.map(row => match row.look {
+      :plain => eyes(0)
+      :awake => eyes(1)
+      :dancing => dancing()
+    }),
+    rows.flat_map(row => row.targets[..command_count].map(target => u32(target % rows.size))),
+  )
+}
+
+// Lists every sequence of at most this length, with the shorter ones first.
+pub fn all_sequences(command_count: Int, max_length: Int) -> List<List<registers.Command>> {
+  var sequences: List<List<registers.Command>> = [[]], done = 0
+  while sequences[done].size < max_length {
+    for command in 0..command_count { sequences.push(sequences[done] + [u8(command)]) }
+    done += 1
+  }
+
+  sequences
+}
