@@ -67,3 +67,7 @@ pub inline fn Reading.of(value_in: fn(Register) -> Value) -> Reading {
 pub fn Reading.value(self, register: Register) -> Value { u8((@bits >> (2 * Int(register))) & 3) }
 
 pub fn Reading.is_dancing(self) -> Bool { @value(:status) == 1 }
+
+pub fn send(command: Command) { Bus.write(register_of(command), value_of(command)) }
+
+pub fn read_all() -> Reading { Reading.of(register => Bus.read(register)) }

@@ -1,0 +1,35 @@
+// Lets a person try a sequence on the robot, without the detective.
+import unicode
+import ./portrait
+import ./registers { Bus, Command, CommandCount }
+
+pub data UnknownWrite { text: Text }
+
+// Reads writes that are separated by spaces, as the manual prints them.
+pub fn parse(text: Str, command_count: CommandCount) -> List<Command> {
+  var sequence = List<Command>()
+  for word in text.words() {
+    sequence.push(registers.parse_command(word, command_count)
+      else fail UnknownWrite { text: word })
+  }
+
+  sequence
+}
+
+// Returns a table of what the registers read after a reset, and after each write.
+pub fn transcript(sequence: [Command]) -> Text {
+  Bus.reset()
+  var rows: List<List<Text>> = [row("after", portrait.headings())]
+  rows.push(row("reset", portrait.cells(registers.read_all())))
+  for command in sequence {
+    registers.send(command)
+    rows.push(row(registers.command_text(command), portrait.cells(registers.read_all())))
+  }
+
+  unicode.format_table(rows, [])
+}
+
+fn row(first: Str, take rest: List<Text>) -> List<Text> {
+  rest.insert(0, first)
+  rest
+}
