@@ -1,0 +1,97 @@
+// Every observation that the detective has made, as a tree of the sequences that it has tried.
+import ./machine { Machine, State }
+import ./registers { Command, Reading, max_commands }
+
+// The position of an observation, which also stands for the sequence that led to it.
+pub type Entry = u32
+
+// The entry for the empty sequence, which has the reading just after a reset.
+pub const start: Entry = 0
+
+// What the robot read when `command` followed the sequence of `previous`. The first observation has
+// only a reading.
+pub data Observation { previous: Entry, command: Command, reading: Reading }
+
+// The entries that extend a sequence by one command. Most sequences are the tail of a single test,
+// so only the few that branch pay for a fork.
+type Followers = nobody | one(Command, Entry) | fork(u32)
+
+// The entry that follows each command, or `start` if it hasn't been tried.
+type Fork = [Entry; max_commands]
+
+pub type Notebook {
+  pub readonly observations: List<Observation>,
+  followers: List<Followers>,
+  forks: List<Fork>,
+}
+
+pub fn Notebook.new(after_reset: Reading) -> Notebook {
+  Notebook {
+    observations: [Observation { previous: start, command: 0, reading: after_reset }],
+    followers: [:nobody],
+    forks: [],
+  }
+}
+
+pub fn Notebook.reading(self, entry: Entry) -> Reading { @observations[entry].reading }
+
+// Returns the entry for a sequence with one more command, if that has been tried.
+pub fn Notebook.find(self, previous: Entry, command: Command) -> Entry? {
+  match @followers[previous] {
+    :nobody => none
+    :one(tried, entry) => if tried == command { entry } else { none }
+    :fork(fork) => if @forks[fork][command] != start { @forks[fork][command] } else { none }
+  }
+}
+
+pub fn Notebook.record(edit self, observation: Observation) -> Entry {
+  require observation.previous < @observations.size
+  require @find(observation.previous, observation.command) is none
+
+  entry = u32(@observations.size)
+  match @followers[observation.previous] {
+    :nobody => @followers[observation.previous] = :one(observation.command, entry)
+    :one(tried, sibling) => {
+      var fork: Fork = [start; max_commands]
+      fork[tried] = sibling
+      fork[observation.command] = entry
+      @followers[observation.previous] = :fork(u32(@forks.size))
+      @forks.push(fork)
+    }
+    :fork(fork) => @forks[fork][observation.command] = entry
+  }
+
+  @observations.push(observation)
+  @followers.push(:nobody)
+  entry
+}
+
+// Returns the commands that lead from reset to an entry.
+pub fn Notebook.sequence(self, entry: Entry) -> List<Command> {
+  var sequence = List<Command>(), at = entry
+  while at != start {
+    sequence.push(@observations[at].command)
+    at = @observations[at].previous
+  }
+
+  sequence.reverse()
+  sequence
+}
+
+// Returns the earliest observation that the machine gets wrong.
+pub fn Notebook.contradiction(self, machine: Machine) -> Entry? {
+  // An entry comes after the one that it extends, so each needs just one step of the machine.
+  var states = List<State>()
+  for entry, seen in @observations {
+    state: State = if entry == start {
+      0
+    } else {
+      machine.next(states[seen.previous], seen.command)
+    }
+
+    if machine.reading(state) != seen.reading { return u32(entry) }
+    states.push(state)
+  }
+
+  none
+}
