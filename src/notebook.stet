@@ -68,14 +68,19 @@ pub fn Notebook.record(edit self, observation: Observation) -> Entry {
 
 // Returns the commands that lead from reset to an entry.
 pub fn Notebook.sequence(self, entry: Entry) -> List<Command> {
-  var sequence = List<Command>(), at = entry
-  while at != start {
-    sequence.push(@observations[at].command)
-    at = @observations[at].previous
-  }
-
+  var sequence = List<Command>()
+  @trace_back(entry, edit sequence)
   sequence.reverse()
   sequence
+}
+
+// Pushes the commands that lead to an entry, beginning with the last.
+pub fn Notebook.trace_back(self, entry: Entry, edit commands: List<Command>) {
+  var at = entry
+  while at != start {
+    commands.push(@observations[at].command)
+    at = @observations[at].previous
+  }
 }
 
 // Returns the earliest observation that the machine gets wrong.

@@ -1,0 +1,34 @@
+// A robot that keeps its own account of what was done to it, to compare with the detective's.
+import ./machine { Machine }
+import ./registers { Bus, Command, Register, Value }
+
+pub data Spy {
+  wiring: Machine,
+  // The writes after each reset.
+  runs: List<List<Command>> = [],
+  // The sequence that the robot had been sent, each time that its status was read.
+  observed: List<List<Command>> = [],
+}
+
+pub Spy is Bus {
+  fn reset(edit self) { @runs.push([]) }
+
+  fn write(edit self, register: Register, value: Value) {
+    command = registers.command_for(register, value) else panic("STATUS was written")
+    @runs[@runs.size - 1].push(command)
+  }
+
+  fn read(edit self, register: Register) -> Value {
+    sent = @runs.last() else panic("the robot was read before its first reset")
+    if register is :status { @observed.push(sent) }
+    @wiring.reading(@wiring.run(0, sent)).value(register)
+  }
+}
+
+// Whether nothing was observed twice, and every run ended in a new observation.
+pub fn Spy.saw_no_waste(self) -> Bool {
+  distinct_sequences = Set.of(@observed)
+  distinct_sequences.size == @observed.size
+    and Set.of(@runs).size == @runs.size
+    and @runs.all(run => distinct_sequences.has(run))
+}
