@@ -50,3 +50,20 @@ pub fn all_sequences(command_count: Int, max_length: Int) -> List<List<registers
 
   sequences
 }
+
+// Returns a shortest sequence after which two machines read differently, or none if they never do.
+pub fn difference(a: Machine, b: Machine) -> List<registers.Command>? {
+  var queue = Deque<(u32, u32, List<registers.Command>)>(), seen = Set<(u32, u32)>()
+  queue.push_back((0, 0, []))
+  while queue.pop_front() is some((in_a, in_b, sequence)) {
+    if seen.has((in_a, in_b)) { continue }
+    seen.add((in_a, in_b))
+    if a.reading(in_a) != b.reading(in_b) { return sequence }
+    for number in 0..a.command_count {
+      command = u8(number)
+      queue.push_back((a.next(in_a, command), b.next(in_b, command), sequence + [command]))
+    }
+  }
+
+  none
+}

@@ -1,0 +1,34 @@
+import ./registers { Bus }
+import ./robot { Robot }
+import ./samples { Sketch, combination_lock, difference }
+
+test "with a teacher who knows the wiring, each counterexample adds a state until it's exact" (
+  sketch: Sketch,
+) {
+  wiring = sketch.machine()
+  with Bus = Robot.new(wiring) {
+    var lab = Lab.open(wiring.command_count)
+    var observations = Table.new(lab)
+    var machine = observations.conjecture(edit lab)
+    while difference(machine, wiring) is some(sequence) {
+      counterexample = lab.follow(notebook.start, sequence)
+      observations.refine(edit lab, machine, counterexample)
+      previous_count = machine.state_count()
+      machine = observations.conjecture(edit lab)
+      expect previous_count < machine.state_count() <= wiring.state_count()
+    }
+  }
+}
+
+test "a roundabout counterexample is cut down to the part that matters"
+    with Bus = Robot.new(combination_lock(3)) {
+  var lab = Lab.open(2)
+  var observations = Table.new(lab)
+  first = observations.conjecture(edit lab)
+  expect first.state_count() == 1
+
+  counterexample = lab.follow(notebook.start, [0, 1, 0, 1, 1, 0, 1, 1, 1])
+  observations.refine(edit lab, first, counterexample)
+  expect observations.columns == [[1, 1]]
+  expect observations.conjecture(edit lab) == combination_lock(3)
+}
