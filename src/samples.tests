@@ -67,3 +67,24 @@ pub fn difference(a: Machine, b: Machine) -> List<registers.Command>? {
 
   none
 }
+
+// Whether two of the machine's states behave the same, by Moore's refinement.
+pub fn has_twins(machine: Machine) -> Bool {
+  count = machine.state_count()
+  var alike = Set<(u32, u32)>()
+  for a in 0..u32(count) {
+    for b in 0..u32(count) {
+      if machine.reading(a) == machine.reading(b) { alike.add((a, b)) }
+    }
+  }
+
+  commands = List.filled_by(machine.command_count, number => u8(number))
+  for _ in 0..count {
+    before = copy alike
+    alike.retain(
+      ((a, b)) => commands.all(c => before.has((machine.next(a, c), machine.next(b, c))))
+    )
+  }
+
+  alike.size > count
+}

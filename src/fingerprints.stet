@@ -1,0 +1,78 @@
+// Works out experiments that confirm which state a machine is in.
+//
+// The systematic tests rely on this: for any two states that read the same, there's a sequence that
+// tells them apart and begins an experiment in both of their fingerprints. (These are known as
+// harmonized state identifiers.) Each experiment costs a reset every time that it's run, so one is
+// made longer for as long as that tells more states apart.
+import ./machine { Machine, State }
+import ./registers { Command }
+
+pub type Fingerprint = List<List<Command>>
+
+// A state that the machine may have been in, and where the current experiment has taken it.
+data Suspect { state: State, now: State }
+
+// States that haven't been told apart yet.
+data Lineup { suspects: List<Suspect>, experiment: List<Command> = [] }
+
+// Returns each state's fingerprint. No two of the machine's states may behave the same.
+pub fn of_states(machine: Machine) -> List<Fingerprint> {
+  var fingerprints = List.filled_by(machine.state_count(), _ => List<List<Command>>())
+  everyone = List.filled_by(machine.state_count(), at => Suspect { state: u32(at), now: u32(at) })
+  var pending = Lineup { suspects: everyone }.split(machine)
+  while pending.pop() is some(lineup) {
+    first = lineup.suspects[0]
+    if lineup.suspects.first_where(other => other.now != first.now) is some(rival) {
+      // The same two are picked again until they're split, and each step brings that closer.
+      command = step_apart(machine, first.now, rival.now)
+      pending.append(lineup.advance(machine, command).split(machine))
+      continue
+    }
+
+    // The experiment has nothing more to tell, so any suspects that are left need a new one.
+    if not lineup.experiment.is_empty() {
+      for suspect in lineup.suspects { fingerprints[suspect.state].push(lineup.experiment) }
+    }
+
+    if lineup.suspects.size > 1 {
+      pending.push(Lineup { suspects: lineup.suspects.map(s => Suspect { ..s, now: s.state }) })
+    }
+  }
+
+  fingerprints
+}
+
+fn Lineup.advance(self, machine: Machine, command: Command) -> Lineup {
+  Lineup {
+    suspects: @suspects.map(suspect => Suspect {
+      ..suspect,
+      now: machine.next(suspect.now, command),
+    }),
+    experiment: @experiment + [command],
+  }
+}
+
+// Groups the suspects by what they read now, and keeps them in order.
+fn Lineup.split(self, machine: Machine) -> List<Lineup> {
+  @suspects
+    .group_by(suspect => machine.reading(suspect.now))
+    .map((_, suspects) => Lineup { suspects, experiment: @experiment })
+}
+
+// Returns the first command of a shortest sequence after which two states read differently.
+fn step_apart(machine: Machine, a: State, b: State) -> Command {
+  var queue = Deque<(State, State, Command?)>(), seen = Set.of([(a, b)])
+  queue.push_back((a, b, none))
+  while queue.pop_front() is some((from_a, from_b, first)) {
+    for number in 0..machine.command_count {
+      command = u8(number)
+      (to_a, to_b) = (machine.next(from_a, command), machine.next(from_b, command))
+      if machine.reading(to_a) != machine.reading(to_b) { return first else command }
+      if to_a == to_b or seen.has((to_a, to_b)) { continue }
+      seen.add((to_a, to_b))
+      queue.push_back((to_a, to_b, first else command))
+    }
+  }
+
+  panic("states {a} and {b} behave the same")
+}
