@@ -38,3 +38,14 @@ test "a robot that can't be built is refused" with scenarios {
     expect result.stderr.contains(options.cut(' ').0)
   })
 }
+
+test "the same options print the same manual, and another seed doesn't" with scenarios {
+  with_tool(() => {
+    options = "--states 6 --commands 4 --walks 20"
+    first = run_command(options)
+    expect first.exit_code == 0 and first.stderr == "" and first.stdout.contains("it's dancing!")
+    expect run_command(options) == first
+    expect run_command("{options} --seed 2").stdout.cut_text("STATES").1
+      != first.stdout.cut_text("STATES").1
+  })
+}

@@ -1,0 +1,175 @@
+// Writes the manual. The long tables come first, so that the dance is what's left on the screen.
+import unicode
+import ./attack { Effort, walk_length }
+import ./detective { Findings }
+import ./machine { Machine, Route }
+import ./portrait
+import ./registers { Command, CommandCount, Register, register_of, sequence_text, value_of }
+
+// `robot_command` is the command line that generates this robot.
+pub fn write(findings: Findings, effort: Effort, robot_command: Str) -> Text {
+  machine = findings.machine
+  sections: List<Text> = [
+    "THE MISSING MANUAL\nfor the toy robot of `{robot_command}`\n",
+    register_map(machine.command_count),
+    states(machine),
+    transitions(machine),
+    checks(findings, effort),
+    bill(findings),
+    if machine.dance() is some(route) {
+      dance(machine, route, robot_command)
+    } else {
+      no_dance(findings)
+    },
+  ]
+
+  sections.join("\n")
+}
+
+fn register_map(command_count: CommandCount) -> Text {
+  var rows: List<List<Text>> = [
+    ["address", "name", "takes", "reads 0", "reads 1", "reads 2", "reads 3"],
+  ]
+  for register in Register.all {
+    values = commands_by_register(command_count)
+      .filter(command => register_of(command) == register)
+      .map(command => "{value_of(command)}")
+    takes = if values.is_empty() { "nothing" } else { values.join(" ") }
+    var row: List<Text> = ["{Int(register)}", "{register.label}", takes]
+    for meaning in register.meanings { row.push(meaning) }
+    rows.push(row)
+  }
+
+  """
+    REGISTERS
+    A write is only a request. Read the registers back to see what the robot is really doing.
+
+    {unicode.format_table(rows, [])}
+    """
+}
+
+fn states(machine: Machine) -> Text {
+  var rows: List<List<Text>> = [["state"] + portrait.headings() + ["route from reset"]]
+  for route in machine.routes().sorted_by(route => route.state) {
+    rows.push(
+      ["{route.state}"] + portrait.cells(machine.reading(route.state)) + [route_text(route)]
+    )
+  }
+
+  """
+    STATES
+    The detective found {count(machine.state_count(), "state")}. States that read the same differ in what they do later.
+
+    {unicode.format_table(rows, [])}
+    """
+}
+
+fn transitions(machine: Machine) -> Text {
+  commands = commands_by_register(machine.command_count)
+  var rows: List<List<Text>> = [
+    ["state"] + commands.map(command => registers.command_text(command)),
+  ]
+  for state in 0..u32(machine.state_count()) {
+    rows.push(
+      ["{state}"] + commands.map(command => {
+        target = machine.next(state, command)
+        if target == state { "." } else { "{target}" }
+      })
+    )
+  }
+
+  """
+    TRANSITIONS
+    The state that each write leads to. A dot means that the robot stays as it is.
+
+    {unicode.format_table(rows, [])}
+    """
+}
+
+fn checks(findings: Findings, effort: Effort) -> Text {
+  coverage = findings.coverage
+  var text = """
+    HOW FAR THE CHECKS REACHED
+    - The tables reproduce all {count(findings.lab.notebook.observations.size, "observation")} that were made.
+    - Each route was replayed from reset, and so was each write after it.
+    - The tables predicted {count(coverage.walks, "random walk")} of {walk_length} writes.
+
+    """
+  if coverage.depth is some(depth) {
+    text.add("""
+      - After each route, every sequence of up to {count(depth + 1, "write")} was tried, and the state that
+        it ended in was confirmed.
+      - So this manual is exact if the robot has at most {count(findings.machine.state_count() + depth, "state")}. If it has more,
+        some may be hidden too deeply for these checks, and other sequences may surprise you.
+
+      """)
+  } else {
+    text.add("- No systematic test was finished, so other sequences may surprise you.\n")
+  }
+
+  if coverage.depth != effort.depth {
+    text.add(
+      "- The budget of {count(effort.budget, "poke")} ran out before depth {effort.depth} was checked.\n"
+    )
+  }
+
+  text
+}
+
+fn bill(findings: Findings) -> Text {
+  spent = findings.lab.bill
+  """
+    THE BILL
+    {count(spent.resets, "reset")} and {count(spent.pokes, "poke")} (register writes), for {count(findings.conjectures.size, "conjecture")}.
+
+    """
+}
+
+fn dance(machine: Machine, route: Route, robot_command: Str) -> Text {
+  var rows: List<List<Text>> = [["", "reset", "state 0", portrait.draw(machine.reading(0))]]
+  for at, command in route.sequence {
+    state = machine.run(0, route.sequence[..at + 1])
+    rows.push([
+      "",
+      registers.command_text(command),
+      "state {state}",
+      portrait.draw(machine.reading(state)),
+    ])
+  }
+
+  """
+    THE SECRET DANCE
+    The shortest known way to set it off takes {count(route.sequence.size, "write")}:
+
+    {unicode.format_table(rows, []).trim_end()}  ...and it's dancing!
+
+    See for yourself:
+      {robot_command} --replay '{sequence_text(route.sequence)}'
+
+    """
+}
+
+fn no_dance(findings: Findings) -> Text {
+  // Each single write is tried after each route, whatever the budget.
+  reach = if findings.coverage.depth is some(depth) { depth + 1 } else { 1 }
+  """
+    THE SECRET DANCE
+    No dance turned up. Nothing up to {count(reach, "write")} long sets one off after any of the routes.
+    This robot may have no dance, or hide it deeper. To look further, raise --depth, --walks or --budget.
+
+    """
+}
+
+fn commands_by_register(command_count: CommandCount) -> List<Command> {
+  List
+    .filled_by(command_count, number => Command(number))
+    .sorted_by(command => Int(register_of(command)))
+}
+
+fn route_text(route: Route) -> Text {
+  if route.sequence.is_empty() { "(no writes)" } else { sequence_text(route.sequence) }
+}
+
+fn count(number: Int, noun: Str) -> Text {
+  "{number.with_commas()} {noun}{if number == 1 { "" } else { "s" }}"
+}

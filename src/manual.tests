@@ -1,0 +1,103 @@
+// These tests read the printed manual as its user would, and try what it says on the robot.
+import ./registers { Bus }
+import ./robot { Robot }
+import ./samples { Sketch, combination_lock }
+import ./spy { Spy }
+
+type Few = Int where 0 <= it <= 2
+
+fn manual_for(wiring: Machine, effort: Effort) -> Text {
+  findings = with Bus = Robot.new(wiring) { detective.investigate(wiring.command_count, effort) }
+  write(findings, effort, "detective")
+}
+
+// Returns the words of each line in the table under a heading, beginning with its column names.
+fn table_under(manual: Str, heading: Str) -> List<List<Str>> {
+  section = manual.cut_text("\n{heading}\n").1 else panic("there's no {heading}")
+  lines = section.split_text("\n\n").get(1) else panic("there's no table")
+  lines.lines().map(line => line.words().list())
+}
+
+fn number(word: Str) -> Int { word.to_int() else panic("{word} isn't a number") }
+
+fn writes_among(words: [Str]) -> List<Command> {
+  words.filter_map(word => registers.parse_command(word, 16))
+}
+
+fn registers_after(wiring: Machine, sequence: [Command]) -> List<Int> {
+  reading = wiring.reading(wiring.run(0, sequence))
+  Register.all.map(register => Int(reading.value(register)))
+}
+
+// What the printed tables say that the registers will read.
+fn look_up(state_rows: [List<Str>], moves: [List<Str>], sequence: [Command]) -> List<Int> {
+  var state = 0
+  for command in sequence {
+    column = writes_among(moves[0]).find(command) else panic("a write has no column")
+    cell = moves[state + 1][column + 1]
+    if cell != "." { state = number(cell) }
+  }
+
+  state_rows[state + 1][1..6].map(word => number(word))
+}
+
+test "the manual is true to the robot, even when the checks were too weak to learn it" (
+  sketch: Sketch,
+  walks: Few,
+  depth: Few,
+  budget: u8,
+) {
+  wiring = sketch.machine()
+  effort = Effort { walks, depth, budget }
+  var spy = Spy { wiring }
+  findings = with Bus = edit spy { detective.investigate(wiring.command_count, effort) }
+  manual = write(findings, effort, "detective")
+  state_rows = table_under(manual, "STATES")
+  moves = table_under(manual, "TRANSITIONS")
+  expect manual.contains("all {count(spy.observed.size, "observation")} ")
+  expect manual.contains(
+    "\n{count(spy.runs.size, "reset")} and {count(spy.runs.sum(run => run.size), "poke")} "
+  )
+  for sequence in spy.observed {
+    expect look_up(state_rows, moves, sequence) == registers_after(wiring, sequence)
+  }
+
+  for row in state_rows[1..] {
+    route = writes_among(row)
+    expect row[1..6].map(word => number(word)) == registers_after(wiring, route)
+    for command in writes_among(moves[0]) {
+      expect look_up(state_rows, moves, route + [command])
+        == registers_after(wiring, route + [command])
+    }
+  }
+
+  shortest =
+    spy.observed.filter(seen => registers_after(wiring, seen)[4] == 1).map(seen => seen.size).min()
+  expect manual.contains("No dance turned up") == (shortest is none)
+  if shortest is some(length) {
+    quoted = manual.cut_text("--replay '").1 else panic("the dance has no command")
+    sequence = writes_among(quoted.cut('\'').0.words().list())
+    expect sequence.size == length and registers_after(wiring, sequence)[4] == 1
+  }
+}
+
+test "it says how far the checks reached, and admits that no dance turned up" {
+  manual = manual_for(combination_lock(4), Effort { walks: 0, depth: 2, budget: 1000 })
+  expect manual.contains("every sequence of up to 3 writes was tried")
+  expect manual.contains("exact if the robot has at most 3 states")
+  expect manual.contains("No dance turned up. Nothing up to 3 writes long")
+  expect not manual.contains("ran out")
+}
+
+test "it reports the depth that was reached, and not the one that was asked for" {
+  manual = manual_for(combination_lock(40), Effort { walks: 0, depth: 9, budget: 200 })
+  expect manual.contains("exact if the robot has at most 4 states")
+  expect manual.contains("The budget of 200 pokes ran out before depth 9 was checked")
+}
+
+test "with no budget, it promises nothing" {
+  manual = manual_for(combination_lock(4), Effort { walks: 9, depth: 2, budget: 0 })
+  expect manual.contains("predicted 0 random walks")
+    and manual.contains("No systematic test was finished")
+  expect manual.contains("Nothing up to 1 write long") and not manual.contains("exact")
+}
