@@ -4,6 +4,7 @@ import ./angluin { Table }
 import ./attack { Counterexample, Coverage, Effort }
 import ./lab { Lab }
 import ./machine { Machine }
+import ./notebook
 import ./registers { Bus, CommandCount }
 
 // The walks don't use the robot's seed, which would be a clue to its wiring.
@@ -19,6 +20,8 @@ pub data Findings {
 
 // Learns the robot that's on the bus.
 pub fn investigate(command_count: CommandCount, effort: Effort) -> Findings uses Bus {
+  claim notebook.reproduces(result.machine, result.lab.notebook.observations)
+
   var lab = Lab.open(command_count), rng = random.new(walk_seed), conjectures = List<Size>()
   var observations = Table.new(lab)
   loop {
@@ -34,7 +37,16 @@ pub fn investigate(command_count: CommandCount, effort: Effort) -> Findings uses
 }
 
 fn examine(edit lab: Lab, edit rng: random.Rng, machine: Machine, effort: Effort) -> Coverage {
+  claim if succeeds { notebook.reproduces(machine, lab.notebook.observations) }
+
   // The table only has some of the observations, and a counterexample among the rest is free.
   if lab.notebook.contradiction(machine) is some(entry) { fail Counterexample { entry } }
-  attack.run(edit lab, edit rng, machine, effort)
+  coverage = attack.run(edit lab, edit rng, machine, effort)
+
+  // The attack compares each observation as it goes. This audit means that we needn't trust it to.
+  if lab.notebook.contradiction(machine) is not none {
+    panic("the attack overlooked a counterexample")
+  }
+
+  coverage
 }

@@ -39,11 +39,22 @@ pub fn Machine.run(self, from: State, sequence: [Command]) -> State {
   state
 }
 
+// The state that a sequence leads to from reset.
+pub spec fn Machine.state_after(self, sequence: [Command]) -> State {
+  claim result < @readings.size
+
+  last = sequence.last() else return 0
+  before = @state_after(sequence[..sequence.size - 1])
+  if last < @command_count { @targets[Int(before) * @command_count + last] } else { before }
+}
+
 // A way to get from reset to a state.
 pub data Route { state: State, sequence: List<Command> }
 
 // Returns a shortest route to each state that can be reached, with the shorter routes first.
 pub fn Machine.routes(self) -> List<Route> {
+  claim every route in result { @state_after(route.sequence) == route.state }
+
   var routes: List<Route> = [Route { state: 0, sequence: [] }]
   var is_reached = List.filled(@state_count(), false), done = 0
   is_reached[0] = true
@@ -64,5 +75,7 @@ pub fn Machine.routes(self) -> List<Route> {
 
 // Returns a shortest route to a state that dances, if there is one.
 pub fn Machine.dance(self) -> Route? {
+  claim if result is some(route) { @reading(@state_after(route.sequence)).is_dancing() }
+
   @routes().first_where(route => @reading(route.state).is_dancing())
 }

@@ -24,6 +24,23 @@ pub type Notebook {
   followers: List<Followers>,
   forks: List<Fork>,
 }
+  claim every entry in 1..@observations.size { @observations[entry].previous < entry }
+
+// The commands that were sent, from reset, before an observation was made.
+pub spec fn sent_before(observations: [Observation], entry: Int) -> [Command] {
+  decreases max(entry, 0)
+
+  if not 0 < entry < observations.size or observations[entry].previous >= entry { return [] }
+  sent_before(observations, observations[entry].previous) + [observations[entry].command]
+}
+
+// Whether the machine, given each observation's commands from reset, reads what was observed.
+pub spec fn reproduces(machine: Machine, observations: [Observation]) -> Bool {
+  every entry in 0..observations.size {
+    machine.reading(machine.state_after(sent_before(observations, entry)))
+      == observations[entry].reading
+  }
+}
 
 pub fn Notebook.new(after_reset: Reading) -> Notebook {
   Notebook {
@@ -47,6 +64,7 @@ pub fn Notebook.find(self, previous: Entry, command: Command) -> Entry? {
 pub fn Notebook.record(edit self, observation: Observation) -> Entry {
   require observation.previous < @observations.size
   require @find(observation.previous, observation.command) is none
+  claim @observations == old @observations + [observation] and result == (old @observations).size
 
   entry = u32(@observations.size)
   match @followers[observation.previous] {
@@ -85,9 +103,17 @@ pub fn Notebook.trace_back(self, entry: Entry, edit commands: List<Command>) {
 
 // Returns the earliest observation that the machine gets wrong.
 pub fn Notebook.contradiction(self, machine: Machine) -> Entry? {
+  claim (result is none) == reproduces(machine, @observations)
+
   // An entry comes after the one that it extends, so each needs just one step of the machine.
   var states = List<State>()
   for entry, seen in @observations {
+    invariant states.size == entry
+    invariant every done in 0..entry {
+      states[done] == machine.state_after(sent_before(@observations, done))
+        and machine.reading(states[done]) == @observations[done].reading
+    }
+
     state: State = if entry == start {
       0
     } else {
