@@ -24,6 +24,16 @@ pub fn Lab.reading(self, entry: Entry) -> Reading { @notebook.reading(entry) }
 // Returns the entry for a sequence with one more command. It only tries that on the robot if the
 // notebook doesn't have it.
 pub fn Lab.step(edit self, previous: Entry, command: Command) -> Entry {
+  // The bill counts exactly what the robot receives, and a known answer costs nothing.
+  claim @bill.resets == old @bill.resets + Bus.reset.calls.size
+  claim @bill.pokes == old @bill.pokes + Bus.write.calls.size
+  claim if (old @notebook).find(previous, command) is not none {
+    Bus.reset never called and Bus.write never called
+  }
+
+  // No observation is ever changed or lost.
+  claim @notebook.observations.starts_with(old @notebook.observations)
+
   if @notebook.find(previous, command) is some(entry) { return entry }
 
   // The robot is still where the newest observation left it, so extending that needs no reset.
