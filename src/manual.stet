@@ -56,9 +56,10 @@ fn states(machine: Machine) -> Text {
     )
   }
 
+  found = count(machine.state_count(), "state")
   """
     STATES
-    The detective found {count(machine.state_count(), "state")}. States that read the same differ in what they do later.
+    The detective found {found}. States that read the same differ in what they do later.
 
     {unicode.format_table(rows, [])}
     """
@@ -88,18 +89,20 @@ fn transitions(machine: Machine) -> Text {
 
 fn checks(findings: Findings, effort: Effort) -> Text {
   coverage = findings.coverage
+  observations = count(findings.lab.notebook.observations.size, "observation")
   var text = """
     HOW FAR THE CHECKS REACHED
-    - The tables reproduce all {count(findings.lab.notebook.observations.size, "observation")} that were made.
+    - The tables reproduce all {observations} that were made.
     - Each route was replayed from reset, and so was each write after it.
     - The tables predicted {count(coverage.walks, "random walk")} of {walk_length} writes.
 
     """
   if coverage.depth is some(depth) {
+    most_states = count(findings.machine.state_count() + depth, "state")
     text.add("""
-      - After each route, every sequence of up to {count(depth + 1, "write")} was tried, and the state that
-        it ended in was confirmed.
-      - So this manual is exact if the robot has at most {count(findings.machine.state_count() + depth, "state")}. If it has more,
+      - After each route, every sequence of up to {count(depth + 1, "write")} was tried, and
+        further writes tested which state it ended in.
+      - So this manual is exact if the robot has at most {most_states}. If it has more,
         some may be hidden too deeply for these checks, and other sequences may surprise you.
 
       """)
@@ -108,19 +111,19 @@ fn checks(findings: Findings, effort: Effort) -> Text {
   }
 
   if coverage.depth != effort.depth {
-    text.add(
-      "- The budget of {count(effort.budget, "poke")} ran out before depth {effort.depth} was checked.\n"
-    )
+    budget = count(effort.budget, "poke")
+    text.add("- The budget of {budget} ran out before depth {effort.depth} was checked.\n")
   }
 
   text
 }
 
 fn bill(findings: Findings) -> Text {
-  spent = findings.lab.bill
+  resets = count(findings.lab.bill.resets, "reset")
+  pokes = count(findings.lab.bill.pokes, "poke")
   """
     THE BILL
-    {count(spent.resets, "reset")} and {count(spent.pokes, "poke")} (register writes), for {count(findings.conjectures.size, "conjecture")}.
+    {resets} and {pokes} (register writes), for {count(findings.conjectures.size, "conjecture")}.
 
     """
 }
@@ -154,8 +157,9 @@ fn no_dance(findings: Findings) -> Text {
   reach = if findings.coverage.depth is some(depth) { depth + 1 } else { 1 }
   """
     THE SECRET DANCE
-    No dance turned up. Nothing up to {count(reach, "write")} long sets one off after any of the routes.
-    This robot may have no dance, or hide it deeper. To look further, raise --depth, --walks or --budget.
+    No dance turned up. Nothing up to {count(reach, "write")} long sets one off after any route.
+    This robot may have no dance, or may hide it deeper.
+    To look further, raise --depth, --walks or --budget.
 
     """
 }
