@@ -14,3 +14,17 @@
 5. The detective learns only by resetting the robot, writing its registers and reading them back.
 6. I never pay for an answer that the detective already has, and the bill is what the robot received.
 7. The same options give the same robot and the same manual.
+
+## Other rules
+- Reading a register is free, so the bill has only resets and pokes. All five registers are read
+  after each write whose answer isn't known yet.
+- `--states` includes one state for each write of the handshake, so `--secret` has to be smaller.
+  With `--secret 0` the robot never dances.
+- Two of a robot's states may happen to behave the same, most often when it has few commands. No
+  experiment can tell them apart, so the manual lists them as one.
+- The next write ends the dance.
+- The budget stops only walks and systematic tests, and one that has begun is finished. Filling the
+  table and replaying the manual's routes always go on, so the bill can be above the budget.
+- The manual counts a depth only if all of its tests were run against the final machine.
+- Finding no dance isn't an error, and exits with 0. A wrong option, or a write in `--replay` that
+  the robot doesn't accept, exits with 2. Output that can't be written exits with 1.
