@@ -2,6 +2,8 @@
 // is wired and what the detective believes about one.
 import ./registers { Command, CommandCount, Reading }
 
+part proofs/machine
+
 // States are numbered from 0, which is the state after a reset.
 pub type State = u32
 
@@ -34,9 +36,24 @@ pub fn Machine.next(self, state: State, command: Command) -> State {
 }
 
 pub fn Machine.run(self, from: State, sequence: [Command]) -> State {
+  claim if from == 0 { result == @state_after(sequence) }
+
   var state = from
-  for command in sequence { state = @next(state, command) }
+  for at, command in sequence {
+    invariant if from == 0 { state == @state_after(sequence[..at]) }
+
+    state = @next(state, command)
+  }
+
   state
+}
+
+// The state that a write leads to. A robot ignores a write that it doesn't accept.
+pub spec fn Machine.target(self, state: State, command: Command) -> State {
+  claim result < @readings.size
+
+  if state >= @readings.size { return 0 }
+  if command < @command_count { @targets[Int(state) * @command_count + command] } else { state }
 }
 
 // The state that a sequence leads to from reset.
@@ -44,22 +61,40 @@ pub spec fn Machine.state_after(self, sequence: [Command]) -> State {
   claim result < @readings.size
 
   last = sequence.last() else return 0
-  before = @state_after(sequence[..sequence.size - 1])
-  if last < @command_count { @targets[Int(before) * @command_count + last] } else { before }
+  @target(@state_after(sequence[..sequence.size - 1]), last)
+}
+
+// What the registers read after a sequence from reset.
+pub spec fn Machine.reading_after(self, sequence: [Command]) -> Reading {
+  @readings[@state_after(sequence)]
 }
 
 // A way to get from reset to a state.
 pub data Route { state: State, sequence: List<Command> }
 
+// Whether one of the routes gets to a state in at most this many writes.
+pub spec fn reaches(routes: [Route], state: State, length: Int) -> Bool {
+  any route in routes { route.state == state and route.sequence.size <= length }
+}
+
 // Returns a shortest route to each state that can be reached, with the shorter routes first.
 pub fn Machine.routes(self) -> List<Route> {
   claim every route in result { @state_after(route.sequence) == route.state }
+
+  // No sequence gets to a state that's left out, or gets there sooner than its route.
+  claim every sequence: List<Command> { reaches(result, @state_after(sequence), sequence.size) }
+  claim are_in_order(result)
 
   var routes: List<Route> = [Route { state: 0, sequence: [] }]
   var is_reached = List.filled(@state_count(), false), done = 0
   is_reached[0] = true
   while done < routes.size {
+    invariant is_searched(self, routes, is_reached, done)
+
     for number in 0..@command_count {
+      invariant done < routes.size and is_searched(self, routes, is_reached, done)
+      invariant is_extended(self, routes, routes[done], number)
+
       command = u8(number)
       state = @next(routes[done].state, command)
       if is_reached[state] { continue }
@@ -70,12 +105,37 @@ pub fn Machine.routes(self) -> List<Route> {
     done += 1
   }
 
+  prove every sequence: List<Command> {
+    reaches(routes, @state_after(sequence), sequence.size)
+  } by {
+    closed_routes_reach(self, routes, sequence)
+  }
+
   routes
+}
+
+// Whether the shorter routes come first, and no state has two.
+pub spec fn are_in_order(routes: [Route]) -> Bool {
+  every later in 0..routes.size {
+    every earlier in 0..later {
+      routes[earlier].sequence.size <= routes[later].sequence.size
+        and routes[earlier].state != routes[later].state
+    }
+  }
 }
 
 // Returns a shortest route to a state that dances, if there is one.
 pub fn Machine.dance(self) -> Route? {
-  claim if result is some(route) { @reading(@state_after(route.sequence)).is_dancing() }
+  claim if result is some(route) {
+    @state_after(route.sequence) == route.state and @reading_after(route.sequence).is_dancing()
+  }
+
+  // A dance is never missed, and nothing sets one off sooner.
+  claim every sequence: List<Command> {
+    if @reading_after(sequence).is_dancing() {
+      result is some(route) and route.sequence.size <= sequence.size
+    }
+  }
 
   @routes().first_where(route => @reading(route.state).is_dancing())
 }

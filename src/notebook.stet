@@ -37,8 +37,7 @@ pub spec fn sent_before(observations: [Observation], entry: Int) -> [Command] {
 // Whether the machine, given each observation's commands from reset, reads what was observed.
 pub spec fn reproduces(machine: Machine, observations: [Observation]) -> Bool {
   every entry in 0..observations.size {
-    machine.reading(machine.state_after(sent_before(observations, entry)))
-      == observations[entry].reading
+    machine.reading_after(sent_before(observations, entry)) == observations[entry].reading
   }
 }
 
