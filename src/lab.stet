@@ -27,7 +27,7 @@ pub fn Lab.step(edit self, previous: Entry, command: Command) -> Entry {
   // The bill counts exactly what the robot receives, and a known answer costs nothing.
   claim @bill.resets == old @bill.resets + Bus.reset.calls.size
   claim @bill.pokes == old @bill.pokes + Bus.write.calls.size
-  claim if (old @notebook).find(previous, command) is not none {
+  claim if notebook.has_tried(old @notebook.observations, previous, command) {
     Bus.reset never called and Bus.write never called
   }
 

@@ -2,6 +2,8 @@
 import ./machine { Machine, State }
 import ./registers { Command, Reading, max_commands }
 
+part proofs/notebook
+
 // The position of an observation, which also stands for the sequence that led to it.
 pub type Entry = u32
 
@@ -24,7 +26,21 @@ pub type Notebook {
   followers: List<Followers>,
   forks: List<Fork>,
 }
+  claim 0 < @observations.size <= 1 << 32
   claim every entry in 1..@observations.size { @observations[entry].previous < entry }
+  claim is_indexed(@observations, @followers, @forks)
+
+// Whether an entry's sequence is that of `previous` with one more command.
+pub spec fn extends(
+  observations: [Observation],
+  entry: Int,
+  previous: Int,
+  command: Command,
+) -> Bool {
+  0 < entry < observations.size
+    and observations[entry].previous == previous
+    and observations[entry].command == command
+}
 
 // The commands that were sent, from reset, before an observation was made.
 pub spec fn sent_before(observations: [Observation], entry: Int) -> [Command] {
@@ -32,6 +48,13 @@ pub spec fn sent_before(observations: [Observation], entry: Int) -> [Command] {
 
   if not 0 < entry < observations.size or observations[entry].previous >= entry { return [] }
   sent_before(observations, observations[entry].previous) + [observations[entry].command]
+}
+
+// Whether any observation was made after the sequence of `previous` and then `command`.
+pub spec fn has_tried(observations: [Observation], previous: Int, command: Command) -> Bool {
+  any entry in 0..observations.size {
+    sent_before(observations, entry) == sent_before(observations, previous) + [command]
+  }
 }
 
 // Whether the machine, given each observation's commands from reset, reads what was observed.
@@ -42,6 +65,8 @@ pub spec fn reproduces(machine: Machine, observations: [Observation]) -> Bool {
 }
 
 pub fn Notebook.new(after_reset: Reading) -> Notebook {
+  claim result.observations.size == 1 and result.observations[start].reading == after_reset
+
   Notebook {
     observations: [Observation { previous: start, command: 0, reading: after_reset }],
     followers: [:nobody],
@@ -49,10 +74,35 @@ pub fn Notebook.new(after_reset: Reading) -> Notebook {
   }
 }
 
+// No sequence has two entries.
+pub proof fn Notebook.has_no_repeats(self, a: Entry, b: Entry) {
+  require a < @observations.size and b < @observations.size
+  decreases a
+  claim if sent_before(@observations, a) == sent_before(@observations, b) { a == b }
+
+  if a != start and b != start {
+    @has_no_repeats(@observations[a].previous, @observations[b].previous)
+  }
+}
+
 pub fn Notebook.reading(self, entry: Entry) -> Reading { @observations[entry].reading }
 
 // Returns the entry for a sequence with one more command, if that has been tried.
 pub fn Notebook.find(self, previous: Entry, command: Command) -> Entry? {
+  require previous < @observations.size
+
+  // It never gives another sequence's entry, and never misses one that's there.
+  claim if result is some(entry) { extends(@observations, entry, previous, command) }
+  claim (result is not none) == has_tried(@observations, previous, command)
+
+  prove every entry in 0..@observations.size {
+    if sent_before(@observations, entry) == sent_before(@observations, previous) + [command] {
+      extends(@observations, entry, previous, command)
+    }
+  } by {
+    @has_no_repeats(@observations[entry].previous, previous)
+  }
+
   match @followers[previous] {
     :nobody => none
     :one(tried, entry) => if tried == command { entry } else { none }
@@ -85,6 +135,8 @@ pub fn Notebook.record(edit self, observation: Observation) -> Entry {
 
 // Returns the commands that lead from reset to an entry.
 pub fn Notebook.sequence(self, entry: Entry) -> List<Command> {
+  claim result == sent_before(@observations, entry)
+
   var sequence = List<Command>()
   @trace_back(entry, edit sequence)
   sequence.reverse()
@@ -93,8 +145,13 @@ pub fn Notebook.sequence(self, entry: Entry) -> List<Command> {
 
 // Pushes the commands that lead to an entry, beginning with the last.
 pub fn Notebook.trace_back(self, entry: Entry, edit commands: List<Command>) {
+  claim commands == old commands + sent_before(@observations, entry).reversed()
+
   var at = entry
   while at != start {
+    invariant commands + sent_before(@observations, at).reversed()
+      == old commands + sent_before(@observations, entry).reversed()
+
     commands.push(@observations[at].command)
     at = @observations[at].previous
   }
