@@ -6,8 +6,9 @@ limits src/main.stet
 
   // The detective can't see the wiring, and all of its experiments go through the lab.
   only src/main may use src/robot.stet, src/registers.Bus.implement
-  only src/lab, src/registers, src/replay may use src/registers.Bus except src/registers.Bus.implement
-  only src/lab, src/replay may use src/registers.send, src/registers.read_all
+  only src/probe, src/registers, src/replay may use src/registers.Bus except src/registers.Bus.implement
+  only src/probe, src/replay may use src/registers.send, src/registers.read_all
   only src/main may use src/replay.stet
+  only src/lab may use src/probe.Probe.attach, src/probe.Probe.reset, src/probe.Probe.poke, src/probe.Probe.look
   only src/lab may use src/notebook.Notebook.new, src/notebook.Notebook.record
   only src/detective may use src/lab.Lab.open

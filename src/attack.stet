@@ -53,7 +53,7 @@ pub fn run(edit lab: Lab, edit rng: random.Rng, machine: Machine, effort: Effort
 }
 
 fn check_budget(lab: Lab, budget: Budget) {
-  if lab.bill.pokes >= budget { fail BudgetSpent {} }
+  if lab.bill().pokes >= budget { fail BudgetSpent {} }
 }
 
 fn walk(edit lab: Lab, edit rng: random.Rng, machine: Machine, from: Spot) {

@@ -5,6 +5,7 @@ import ./attack { Counterexample, Coverage, Effort }
 import ./lab { Lab }
 import ./machine { Machine }
 import ./notebook
+import ./probe { Probe }
 import ./registers { Bus, CommandCount }
 
 // The walks don't use the robot's seed, which would be a clue to its wiring.
@@ -21,6 +22,14 @@ pub data Findings {
 // Learns the robot that's on the bus.
 pub fn investigate(command_count: CommandCount, effort: Effort) -> Findings uses Bus {
   claim notebook.reproduces(result.machine, result.lab.notebook.observations)
+
+  // The machine predicts all that the robot ever showed.
+  claim every seen in result.lab.probe.sightings {
+    result.machine.reading_after(seen.writes) == seen.reading
+  }
+
+  // A second probe would move the robot behind the first one's back, and off its bill.
+  claim Probe.attach.calls.size == 1
 
   var lab = Lab.open(command_count), rng = random.new(walk_seed), conjectures = List<Size>()
   var observations = Table.new(lab)

@@ -1,5 +1,5 @@
 import ./fingerprints
-import ./lab { Bill }
+import ./probe { Bill }
 import ./robot { Model, Robot }
 import ./samples { Sketch, all_sequences, combination_lock, difference, eyes, has_twins }
 import ./spy { Spy }
@@ -34,7 +34,7 @@ test "the machine reproduces all that the robot showed, and nothing was paid for
 
   expect not has_twins(machine) and machine.routes().size == machine.state_count()
   expect spy.saw_no_waste()
-  expect findings.lab.bill == Bill { resets: spy.runs.size, pokes: spy.runs.sum(run => run.size) }
+  expect findings.lab.bill() == Bill { resets: spy.runs.size, pokes: spy.runs.sum(run => run.size) }
 }
 
 test "random walks open a short lock, which the table alone can't see" {
@@ -115,5 +115,5 @@ test "tests stop when the budget is spent, and the coverage admits it" {
 
   // Detours of 1 to 4 commands cost 2 + 8 + 24 + 64 pokes, and those of 5 would cost 160 more.
   findings = findings_for(lock, effort(depth: 1000, budget: 200))
-  expect findings.coverage.depth == 3 and 200 <= findings.lab.bill.pokes < 205
+  expect findings.coverage.depth == 3 and 200 <= findings.lab.bill().pokes < 205
 }

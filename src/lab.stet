@@ -1,45 +1,72 @@
 // Experiments on the robot. Every question goes through here, so that each answer is written down
 // and is paid for once.
-import ./notebook { Entry, Notebook, Observation }
+import ./notebook { Entry, Notebook, Observation, sent_before }
+import ./probe { Bill, Probe, Sighting }
 import ./registers { Bus, Command, CommandCount, Reading }
-
-// What the robot has received. A poke is one register write.
-pub data Bill { resets: Size = 0, pokes: Size = 0 }
 
 pub type Lab {
   pub readonly command_count: CommandCount,
   pub readonly notebook: Notebook,
-  pub readonly bill: Bill,
-  // Scratch space for `drive_to`, which is kept to save an allocation in each experiment.
+  pub readonly probe: Probe,
+  // Scratch space for `drive`, which is kept to save an allocation in each experiment.
   backlog: List<Command> = [],
+}
+  claim is_faithful(@notebook.observations, @probe.sightings)
+  // The robot is still where the newest observation left it.
+  claim @probe.since_reset == sent_before(@notebook.observations, @notebook.observations.size - 1)
+  claim @backlog.is_empty()
+  // No observation is ever changed or lost.
+  claim every method {
+    (old @notebook.observations).is_prefix_of(@notebook.observations)
+  }
+
+// Whether there's an entry for each time that the robot was read, and no other, with the writes
+// that it had been sent since its reset and what it showed.
+pub spec fn is_faithful(observations: [Observation], sightings: [Sighting]) -> Bool {
+  observations.size == sightings.size and every entry in 0..observations.size {
+    sightings[entry].writes == sent_before(observations, entry)
+      and sightings[entry].reading == observations[entry].reading
+  }
 }
 
 pub fn Lab.open(command_count: CommandCount) -> Lab {
-  Bus.reset()
-  Lab { command_count, notebook: Notebook.new(registers.read_all()), bill: Bill { resets: 1 } }
+  var probe = Probe.attach()
+  after_reset = probe.look()
+  Lab { command_count, notebook: Notebook.new(after_reset), probe }
 }
+
+pub fn Lab.bill(self) -> Bill { @probe.bill }
 
 pub fn Lab.reading(self, entry: Entry) -> Reading { @notebook.reading(entry) }
 
 // Returns the entry for a sequence with one more command. It only tries that on the robot if the
 // notebook doesn't have it.
 pub fn Lab.step(edit self, previous: Entry, command: Command) -> Entry {
+  spec asked = (old @probe.sightings)[previous].writes + [command]
+  require previous < @notebook.observations.size
+  claim notebook.extends(@notebook.observations, result, previous, command)
+  claim result < @probe.sightings.size and @probe.sightings[result].writes == asked
+
   // The bill counts exactly what the robot receives, and a known answer costs nothing.
-  claim @bill.resets == old @bill.resets + Bus.reset.calls.size
-  claim @bill.pokes == old @bill.pokes + Bus.write.calls.size
-  claim if notebook.has_tried(old @notebook.observations, previous, command) {
+  claim @bill().resets == (old @probe.bill).resets + Bus.reset.calls.size
+  claim @bill().pokes == (old @probe.bill).pokes + Bus.write.calls.size
+  claim if any seen in old @probe.sightings { seen.writes == asked } {
     Bus.reset never called and Bus.write never called
   }
 
-  // No observation is ever changed or lost.
-  claim @notebook.observations.starts_with(old @notebook.observations)
+  // A new answer costs no more than sending its sequence once.
+  claim Bus.reset.calls.size <= 1 and Bus.write.calls.size <= asked.size
 
   if @notebook.find(previous, command) is some(entry) { return entry }
 
-  // The robot is still where the newest observation left it, so extending that needs no reset.
-  if previous != @notebook.observations.size - 1 { @drive_to(previous) }
-  @poke(command)
-  @notebook.record(Observation { previous, command, reading: registers.read_all() })
+  // Extending the newest observation needs no reset.
+  if previous != @notebook.observations.size - 1 {
+    drive(edit @probe, edit @backlog, @notebook, previous)
+  }
+
+  @probe.poke(command)
+  reading = @probe.look()
+  @notebook.record(Observation { previous, command, reading })
 }
 
 pub fn Lab.follow(edit self, from: Entry, sequence: [Command]) -> Entry {
@@ -49,14 +76,22 @@ pub fn Lab.follow(edit self, from: Entry, sequence: [Command]) -> Entry {
 }
 
 // Takes the robot from reset to the end of a known sequence, without reading it on the way.
-fn Lab.drive_to(edit self, target: Entry) {
-  Bus.reset()
-  @bill.resets += 1
-  @notebook.trace_back(target, edit @backlog)
-  while @backlog.pop() is some(command) { @poke(command) }
-}
+fn drive(edit probe: Probe, edit backlog: List<Command>, known: Notebook, target: Entry) {
+  spec sequence = sent_before(known.observations, target)
+  proved require backlog.is_empty()
+  claim probe.since_reset == sequence and backlog.is_empty()
+  claim probe.sightings == old probe.sightings
+  claim Bus.reset.calls.size == 1 and probe.bill.resets == old probe.bill.resets + 1
+  claim Bus.write.calls.size == sequence.size
+    and probe.bill.pokes == old probe.bill.pokes + sequence.size
 
-fn Lab.poke(edit self, command: Command) {
-  registers.send(command)
-  @bill.pokes += 1
+  probe.reset()
+  known.trace_back(target, edit backlog)
+  while backlog.pop() is some(command) {
+    invariant probe.since_reset + backlog.reversed() == sequence
+    invariant Bus.write.calls.size == probe.since_reset.size
+    invariant probe.bill.pokes == old probe.bill.pokes + probe.since_reset.size
+
+    probe.poke(command)
+  }
 }

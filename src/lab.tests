@@ -15,7 +15,7 @@ test "answers are the robot's, and the bill is what it received" (
       expect lab.reading(entry) == wiring.reading(wiring.run(0, sequence))
     }
 
-    lab.bill
+    lab.bill()
   }
 
   expect bill == Bill { resets: spy.runs.size, pokes: spy.runs.sum(run => run.size) }

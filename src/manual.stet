@@ -119,8 +119,8 @@ fn checks(findings: Findings, effort: Effort) -> Text {
 }
 
 fn bill(findings: Findings) -> Text {
-  resets = count(findings.lab.bill.resets, "reset")
-  pokes = count(findings.lab.bill.pokes, "poke")
+  resets = count(findings.lab.bill().resets, "reset")
+  pokes = count(findings.lab.bill().pokes, "poke")
   """
     THE BILL
     {resets} and {pokes} (register writes), for {count(findings.conjectures.size, "conjecture")}.

@@ -68,6 +68,21 @@ pub fn Reading.value(self, register: Register) -> Value { u8((@bits >> (2 * Int(
 
 pub fn Reading.is_dancing(self) -> Bool { @value(:status) == 1 }
 
-pub fn send(command: Command) { Bus.write(register_of(command), value_of(command)) }
+pub fn send(command: Command) {
+  claim Bus.write.calls.size == 1
+  claim before Bus.write(register, value) { command_for(register, value) == command }
 
-pub fn read_all() -> Reading { Reading.of(register => Bus.read(register)) }
+  Bus.write(register_of(command), value_of(command))
+}
+
+pub fn read_all() -> Reading {
+  claim is_what_was_read(result)
+
+  Reading.of(register => Bus.read(register))
+}
+
+// Whether every register was read from the bus, and gave what the reading has.
+pub spec fn is_what_was_read(reading: Reading) -> Bool {
+  every register: Register { Bus.read(register) called }
+    and every Bus.read(register) returned value { reading.value(register) == value }
+}
