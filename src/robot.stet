@@ -17,20 +17,43 @@ pub data Model { seed: u64, states: StateCount, commands: CommandCount, secret: 
 const max_looks = 16
 
 // The wiring is private, so the bus is the only way to find out about it.
-pub type Robot { wiring: Machine, state: State = 0 }
+pub type Robot {
+  wiring: Machine,
+  state: State = 0,
+  since_reset: ProofOnly<List<Command>> = proof_only([]),
+}
+  claim @state == @wiring.state_after(@since_reset)
+  claim every method { @wiring == old @wiring }
 
 pub fn Robot.new(take wiring: Machine) -> Robot { Robot { wiring } }
 
 pub Robot is Bus {
-  fn reset(edit self) { @state = 0 }
+  fn reset(edit self) {
+    claim @since_reset == []
 
-  fn write(edit self, register: Register, value: Value) {
-    if registers.command_for(register, value) is some(command) and command < @wiring.command_count {
-      @state = @wiring.next(@state, command)
-    }
+    @state = 0
+    @since_reset = proof_only([])
   }
 
-  fn read(self, register: Register) -> Value { @wiring.reading(@state).value(register) }
+  fn write(edit self, register: Register, value: Value) {
+    claim @since_reset
+      == if registers.command_for(register, value) is some(command) {
+        old @since_reset + [command]
+      } else {
+        old @since_reset
+      }
+
+    command = registers.command_for(register, value) else return
+    if command < @wiring.command_count { @state = @wiring.next(@state, command) }
+    @since_reset = proof_only(@since_reset + [command])
+  }
+
+  fn read(self, register: Register) -> Value {
+    // Only the writes since the last reset matter, so a replay shows what the detective saw.
+    claim result == @wiring.reading_after(@since_reset).value(register)
+
+    @wiring.reading(@state).value(register)
+  }
 }
 
 pub fn generate(model: Model) -> Machine {
