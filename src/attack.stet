@@ -25,11 +25,26 @@ pub data Counterexample { entry: Entry }
 // A sequence that has been tried on the robot, and the state that the conjecture says it reaches.
 data Spot { entry: Entry, state: State }
 
+spec fn Spot.is_in(self, lab: Lab, machine: Machine) -> Bool {
+  lab.has(@entry) and @state == machine.state_after(lab.writes(@entry))
+}
+
 data BudgetSpent {}
+
+// Whether the robot was read after a sequence, and after it and each of the first `commands`.
+pub spec fn is_rehearsed(lab: Lab, sequence: [Command], commands: Int) -> Bool {
+  lab.has_seen(sequence) and every command: Command {
+    if command < commands { lab.has_seen(sequence + [command]) }
+  }
+}
 
 // Fails with the first counterexample that turns up. The cheaper tests come first. No two of the
 // machine's states may behave the same.
 pub fn run(edit lab: Lab, edit rng: random.Rng, machine: Machine, effort: Effort) -> Coverage {
+  claim if succeeds {
+    every route in machine.routes() { is_rehearsed(lab, route.sequence, machine.command_count) }
+  }
+
   bases = rehearse(edit lab, machine)
   var coverage = Coverage { walks: 0, depth: none }
   {
@@ -57,6 +72,8 @@ fn check_budget(lab: Lab, budget: Budget) {
 }
 
 fn walk(edit lab: Lab, edit rng: random.Rng, machine: Machine, from: Spot) {
+  claim lab.grew_from(old lab)
+
   var spot = from
   for _ in 0..walk_length {
     spot = step(edit lab, machine, spot, u8(rng.below(machine.command_count)))
@@ -67,6 +84,8 @@ type Sweep { machine: read Machine, fingerprints: List<Fingerprint>, budget: Bud
 
 // Tries every sequence of exactly `length` commands, and confirms the state at the end of each.
 fn Sweep.try_detours(self, edit lab: Lab, from: Spot, length: Int) {
+  claim lab.grew_from(old lab)
+
   if length == 0 {
     for experiment in @fingerprints[from.state] {
       check_budget(lab, @budget)
@@ -85,10 +104,26 @@ fn Sweep.try_detours(self, edit lab: Lab, from: Spot, length: Int) {
 // Tries everything that the manual would print: each state's route, and each command after it.
 // Returns where the routes end.
 fn rehearse(edit lab: Lab, machine: Machine) -> List<Spot> {
+  claim if succeeds {
+    every route in machine.routes() { is_rehearsed(lab, route.sequence, machine.command_count) }
+  }
+
+  routes = machine.routes()
   var bases = List<Spot>()
-  for route in machine.routes() {
+  for done, route in routes {
+    invariant every at in 0..done {
+      is_rehearsed(lab, routes[at].sequence, machine.command_count)
+    }
+
     base = follow(edit lab, machine, Spot { entry: notebook.start, state: 0 }, route.sequence)
-    for command in 0..machine.command_count { _ = step(edit lab, machine, base, u8(command)) }
+    spec earlier = lab
+    for command in 0..machine.command_count {
+      invariant lab.grew_from(earlier)
+      invariant is_rehearsed(lab, route.sequence, command)
+
+      _ = step(edit lab, machine, base, u8(command))
+    }
+
     bases.push(base)
   }
 
@@ -96,12 +131,34 @@ fn rehearse(edit lab: Lab, machine: Machine) -> List<Spot> {
 }
 
 fn follow(edit lab: Lab, machine: Machine, from: Spot, sequence: [Command]) -> Spot {
+  spec sent = (old lab).writes(from.entry)
+  claim lab.grew_from(old lab)
+  claim if succeeds and from.is_in(old lab, machine) {
+    result.is_in(lab, machine) and lab.writes(result.entry) == sent + sequence
+  }
+
   var spot = from
-  for command in sequence { spot = step(edit lab, machine, spot, command) }
+  for done, command in sequence {
+    invariant lab.grew_from(old lab)
+    invariant if from.is_in(old lab, machine) {
+      spot.is_in(lab, machine) and lab.writes(spot.entry) == sent + sequence[..done]
+    }
+
+    spot = step(edit lab, machine, spot, command)
+  }
+
   spot
 }
 
 fn step(edit lab: Lab, machine: Machine, from: Spot, command: Command) -> Spot {
+  spec sent = (old lab).writes(from.entry) + [command]
+  claim lab.grew_from(old lab)
+  claim if succeeds {
+    lab.has(result.entry) and lab.writes(result.entry) == sent and lab.has_seen(sent)
+  }
+
+  claim if succeeds and from.is_in(old lab, machine) { result.is_in(lab, machine) }
+
   entry = lab.step(from.entry, command)
   state = machine.next(from.state, command)
   if lab.reading(entry) != machine.reading(state) { fail Counterexample { entry } }

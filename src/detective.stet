@@ -3,10 +3,10 @@ import random
 import ./angluin { Table }
 import ./attack { Counterexample, Coverage, Effort }
 import ./lab { Lab }
-import ./machine { Machine }
+import ./machine { Machine, Route }
 import ./notebook
 import ./probe { Probe }
-import ./registers { Bus, CommandCount }
+import ./registers { Bus, Command, CommandCount }
 
 // The walks don't use the robot's seed, which would be a clue to its wiring.
 const walk_seed = 221
@@ -19,14 +19,41 @@ pub data Findings {
   conjectures: List<Size>,
 }
 
+// Whether these writes were tried on the robot from reset, and it showed what the machine says.
+pub spec fn is_confirmed(lab: Lab, machine: Machine, writes: [Command]) -> Bool {
+  any seen in lab.probe.sightings {
+    seen.writes == writes and seen.reading == machine.reading_after(writes)
+  }
+}
+
+// Whether that's so of each route, and of each write after it.
+pub spec fn are_confirmed(lab: Lab, machine: Machine, routes: [Route]) -> Bool {
+  every route in routes {
+    is_confirmed(lab, machine, route.sequence) and every command: Command {
+      if command < machine.command_count { is_confirmed(lab, machine, route.sequence + [command]) }
+    }
+  }
+}
+
+// Whether the dance was confirmed write by write, and the robot was never seen to dance sooner. If
+// there's none, the robot was never seen to dance at all.
+pub spec fn is_best_dance(lab: Lab, machine: Machine, dance: Route?) -> Bool {
+  route = dance else return not lab.probe.sightings.any(seen => seen.reading.is_dancing())
+  machine.reading_after(route.sequence).is_dancing()
+    and every length in 0..=route.sequence.size {
+      is_confirmed(lab, machine, route.sequence[..length])
+    }
+    and every seen in lab.probe.sightings {
+      if seen.reading.is_dancing() { route.sequence.size <= seen.writes.size }
+    }
+}
+
 // Learns the robot that's on the bus.
 pub fn investigate(command_count: CommandCount, effort: Effort) -> Findings uses Bus {
   claim notebook.reproduces(result.machine, result.lab.notebook.observations)
-
-  // The machine predicts all that the robot ever showed.
-  claim every seen in result.lab.probe.sightings {
-    result.machine.reading_after(seen.writes) == seen.reading
-  }
+  claim result.lab.agrees_with(result.machine)
+  claim are_confirmed(result.lab, result.machine, result.machine.routes())
+  claim is_best_dance(result.lab, result.machine, result.machine.dance())
 
   // A second probe would move the robot behind the first one's back, and off its bill.
   claim Probe.attach.calls.size == 1
@@ -47,6 +74,13 @@ pub fn investigate(command_count: CommandCount, effort: Effort) -> Findings uses
 
 fn examine(edit lab: Lab, edit rng: random.Rng, machine: Machine, effort: Effort) -> Coverage {
   claim if succeeds { notebook.reproduces(machine, lab.notebook.observations) }
+  claim if succeeds {
+    lab.agrees_with(machine) and are_confirmed(lab, machine, machine.routes())
+  }
+
+  claim if succeeds { is_best_dance(lab, machine, machine.dance()) } by {
+    dance_is_best(lab, machine)
+  }
 
   // The table only has some of the observations, and a counterexample among the rest is free.
   if lab.notebook.contradiction(machine) is some(entry) { fail Counterexample { entry } }
@@ -58,4 +92,20 @@ fn examine(edit lab: Lab, edit rng: random.Rng, machine: Machine, effort: Effort
   }
 
   coverage
+}
+
+proof fn dance_is_best(lab: Lab, machine: Machine) {
+  require lab.agrees_with(machine) and are_confirmed(lab, machine, machine.routes())
+  claim is_best_dance(lab, machine, machine.dance())
+
+  dance = machine.dance()
+  prove every seen in lab.probe.sightings { seen.writes.size <= 1 << 32 }
+  if dance is some(route) {
+    prove lab.has_seen(route.sequence)
+    prove every length in 0..=route.sequence.size {
+      is_confirmed(lab, machine, route.sequence[..length])
+    } by {
+      lab.saw_the_way(route.sequence, length)
+    }
+  }
 }

@@ -1,5 +1,6 @@
 // Experiments on the robot. Every question goes through here, so that each answer is written down
 // and is paid for once.
+import ./machine { Machine }
 import ./notebook { Entry, Notebook, Observation, sent_before }
 import ./probe { Bill, Probe, Sighting }
 import ./registers { Bus, Command, CommandCount, Reading }
@@ -29,6 +30,42 @@ pub spec fn is_faithful(observations: [Observation], sightings: [Sighting]) -> B
   }
 }
 
+pub spec fn Lab.has(self, entry: Entry) -> Bool { entry < @probe.sightings.size }
+
+// What the robot had been sent, since its reset, when an entry was made.
+pub spec fn Lab.writes(self, entry: Entry) -> [Command] {
+  if @has(entry) { @probe.sightings[entry].writes } else { [] }
+}
+
+// Whether the robot was read after a reset and exactly these writes.
+pub spec fn Lab.has_seen(self, writes: [Command]) -> Bool {
+  any seen in @probe.sightings { seen.writes == writes }
+}
+
+pub spec fn Lab.grew_from(self, earlier: Lab) -> Bool {
+  earlier.probe.sightings.is_prefix_of(@probe.sightings)
+}
+
+// What was once seen stays seen.
+pub proof fn Lab.remembers(self, earlier: Lab, writes: [Command]) {
+  about @grew_from(earlier), earlier.has_seen(writes)
+  claim if @grew_from(earlier) and earlier.has_seen(writes) { @has_seen(writes) }
+}
+
+// Whether a machine predicts all that the robot ever showed.
+pub spec fn Lab.agrees_with(self, machine: Machine) -> Bool {
+  every seen in @probe.sightings { machine.reading_after(seen.writes) == seen.reading }
+}
+
+// The robot was also read after each write on the way to a sighting.
+pub proof fn Lab.saw_the_way(self, writes: [Command], length: Int) {
+  require @has_seen(writes) and 0 <= length <= writes.size
+  decreases writes.size
+  claim @has_seen(writes[..length])
+
+  if length < writes.size { @saw_the_way(writes[..writes.size - 1], length) }
+}
+
 pub fn Lab.open(command_count: CommandCount) -> Lab {
   var probe = Probe.attach()
   after_reset = probe.look()
@@ -42,17 +79,15 @@ pub fn Lab.reading(self, entry: Entry) -> Reading { @notebook.reading(entry) }
 // Returns the entry for a sequence with one more command. It only tries that on the robot if the
 // notebook doesn't have it.
 pub fn Lab.step(edit self, previous: Entry, command: Command) -> Entry {
-  spec asked = (old @probe.sightings)[previous].writes + [command]
+  spec asked = (old self).writes(previous) + [command]
   require previous < @notebook.observations.size
   claim notebook.extends(@notebook.observations, result, previous, command)
-  claim result < @probe.sightings.size and @probe.sightings[result].writes == asked
+  claim @has(result) and @writes(result) == asked
 
   // The bill counts exactly what the robot receives, and a known answer costs nothing.
   claim @bill().resets == (old @probe.bill).resets + Bus.reset.calls.size
   claim @bill().pokes == (old @probe.bill).pokes + Bus.write.calls.size
-  claim if any seen in old @probe.sightings { seen.writes == asked } {
-    Bus.reset never called and Bus.write never called
-  }
+  claim if (old self).has_seen(asked) { Bus.reset never called and Bus.write never called }
 
   // A new answer costs no more than sending its sequence once.
   claim Bus.reset.calls.size <= 1 and Bus.write.calls.size <= asked.size

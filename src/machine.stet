@@ -84,12 +84,15 @@ pub fn Machine.routes(self) -> List<Route> {
   // No sequence gets to a state that's left out, or gets there sooner than its route.
   claim every sequence: List<Command> { reaches(result, @state_after(sequence), sequence.size) }
   claim are_in_order(result)
+  claim never panics
+  claim terminates
 
   var routes: List<Route> = [Route { state: 0, sequence: [] }]
   var is_reached = List.filled(@state_count(), false), done = 0
   is_reached[0] = true
   while done < routes.size {
     invariant is_searched(self, routes, is_reached, done)
+    decreases @state_count() - done
 
     for number in 0..@command_count {
       invariant done < routes.size and is_searched(self, routes, is_reached, done)
@@ -130,12 +133,17 @@ pub fn Machine.dance(self) -> Route? {
     @state_after(route.sequence) == route.state and @reading_after(route.sequence).is_dancing()
   }
 
+  claim if result is some(route) { @routes().has(route) }
+
   // A dance is never missed, and nothing sets one off sooner.
   claim every sequence: List<Command> {
     if @reading_after(sequence).is_dancing() {
       result is some(route) and route.sequence.size <= sequence.size
     }
   }
+
+  claim never panics
+  claim terminates
 
   @routes().first_where(route => @reading(route.state).is_dancing())
 }

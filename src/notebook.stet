@@ -45,6 +45,7 @@ pub spec fn extends(
 // The commands that were sent, from reset, before an observation was made.
 pub spec fn sent_before(observations: [Observation], entry: Int) -> [Command] {
   decreases max(entry, 0)
+  claim result.size <= max(entry, 0)
 
   if not 0 < entry < observations.size or observations[entry].previous >= entry { return [] }
   sent_before(observations, observations[entry].previous) + [observations[entry].command]

@@ -14,6 +14,8 @@ spec fn is_extended(machine: Machine, routes: [Route], route: Route, commands: I
 spec fn is_searched(machine: Machine, routes: [Route], is_reached: [Bool], done: Int) -> Bool {
   0 <= done <= routes.size
     and is_reached.size == machine.state_count()
+    and routes.size == is_reached.count(is_marked => is_marked)
+    and every at in 0..routes.size { routes[at].sequence.size <= at }
     and reaches(routes, 0, 0)
     and are_in_order(routes)
     and every route in routes {
