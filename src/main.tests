@@ -49,3 +49,24 @@ test "the same options print the same manual, and another seed doesn't" with sce
       != first.stdout.cut_text("STATES").1
   })
 }
+
+test "the command that the manual gives sets off the dance" with scenarios {
+  with_tool(() => {
+    robot_options = "--seed 5 --states 7 --commands 3 --secret 2"
+    manual = run_command("{robot_options} --walks 0").stdout
+    command = manual.lines().last() else panic("nothing was printed")
+    arguments = command.strip_prefix("  detective ") else panic("there's no command")
+    expect arguments.starts_with("{robot_options} --replay ")
+    expect run_command(arguments).stdout.ends_with(" DANCING\n")
+  })
+}
+
+test "the manual reports the checks that the options asked for" with scenarios {
+  with_tool(() => {
+    options = "--states 6 --commands 4 --walks 7 --depth 1"
+    manual = run_command(options).stdout
+    expect manual.contains("predicted 7 random walks")
+      and manual.contains("up to 2 writes was tried")
+    expect run_command("{options} --budget 9").stdout.contains("The budget of 9 pokes ran out")
+  })
+}

@@ -29,8 +29,8 @@ fn registers_after(wiring: Machine, sequence: [Command]) -> List<Int> {
   Register.all.map(register => Int(reading.value(register)))
 }
 
-// What the printed tables say that the registers will read.
-fn look_up(state_rows: [List<Str>], moves: [List<Str>], sequence: [Command]) -> List<Int> {
+// The state that the printed transitions say that a sequence leads to.
+fn printed_state(moves: [List<Str>], sequence: [Command]) -> Int {
   var state = 0
   for command in sequence {
     column = writes_among(moves[0]).find(command) else panic("a write has no column")
@@ -38,7 +38,28 @@ fn look_up(state_rows: [List<Str>], moves: [List<Str>], sequence: [Command]) -> 
     if cell != "." { state = number(cell) }
   }
 
-  state_rows[state + 1][1..6].map(word => number(word))
+  state
+}
+
+// What the printed tables say that the registers will read.
+fn look_up(state_rows: [List<Str>], moves: [List<Str>], sequence: [Command]) -> List<Int> {
+  state_rows[printed_state(moves, sequence) + 1][1..6].map(word => number(word))
+}
+
+// Returns the lines of the dance's walkthrough, with one space between their words.
+fn walkthrough(manual: Str) -> List<Text> {
+  table_under(manual, "THE SECRET DANCE").map(words => words.join(" "))
+}
+
+// The walkthrough that a sequence should have: its states are the printed table's, and its pictures
+// are of the real robot.
+fn walkthrough_for(wiring: Machine, moves: [List<Str>], sequence: [Command]) -> List<Text> {
+  List.filled_by(sequence.size + 1, done => {
+    action = if done == 0 { "reset" } else { registers.command_text(sequence[done - 1]) }
+    picture = portrait.draw(wiring.reading(wiring.run(0, sequence[..done])))
+    ending = if done == sequence.size { " ...and it's dancing!" } else { "" }
+    "{action} state {printed_state(moves, sequence[..done])} {picture}{ending}"
+  })
 }
 
 test "the manual is true to the robot, even when the checks were too weak to learn it" (
@@ -62,8 +83,12 @@ test "the manual is true to the robot, even when the checks were too weak to lea
     expect look_up(state_rows, moves, sequence) == registers_after(wiring, sequence)
   }
 
-  for row in state_rows[1..] {
+  expect state_rows.size == moves.size
+  for state, row in state_rows[1..] {
     route = writes_among(row)
+    expect number(row[0]) == state and number(moves[state + 1][0]) == state
+    expect printed_state(moves, route) == state
+    expect row.has("DANCING") == (row[5] == "1")
     expect row[1..6].map(word => number(word)) == registers_after(wiring, route)
     for command in writes_among(moves[0]) {
       expect look_up(state_rows, moves, route + [command])
@@ -78,7 +103,43 @@ test "the manual is true to the robot, even when the checks were too weak to lea
     quoted = manual.cut_text("--replay '").1 else panic("the dance has no command")
     sequence = writes_among(quoted.cut('\'').0.words().list())
     expect sequence.size == length and registers_after(wiring, sequence)[4] == 1
+    expect manual.contains("set it off takes {count(length, "write")}:")
+    expect walkthrough(manual) == walkthrough_for(wiring, moves, sequence)
   }
+}
+
+test "a generated robot's dance is shown write by write" {
+  wiring = robot.generate(robot.Model { seed: each(1, 2, 3), states: 12, commands: 5, secret: 3 })
+  manual = manual_for(wiring, Effort { walks: 0, depth: 2, budget: 1_000_000 })
+  route = wiring.dance() else panic("this robot has no dance")
+  sequence = writes_among(table_under(manual, "THE SECRET DANCE").map(words => words[0]))
+  expect sequence.size == route.sequence.size
+  expect walkthrough(manual)
+    == walkthrough_for(wiring, table_under(manual, "TRANSITIONS"), sequence)
+}
+
+// Its states all read differently, and its dance is ARMS=0 WHEELS=0 EYES=1.
+fn small_robot() -> Machine {
+  looks: [[registers.Value; 5]; 4] = [
+    [0, 0, 0, 0, 0],
+    [1, 2, 3, 0, 0],
+    [2, 1, 1, 2, 0],
+    [3, 3, 2, 1, 1],
+  ]
+  Machine.new(
+    5,
+    looks.map(values => registers.Reading.of(register => values[Int(register)])),
+    [0, 1, 0, 0, 0] + [0, 1, 2, 1, 1] + [2, 1, 2, 2, 3] + [0, 0, 0, 0, 0],
+  )
+}
+
+const small_manual: [u8] = embed "golden/small_manual.txt"
+
+// Each of the 20 cells takes a run of its own, of 1 to 4 pokes. The first needs no second reset,
+// and the first from the dance carries on from the run before it, which saves a reset and 3 pokes.
+test "a small robot's whole manual is the one that was checked by hand" {
+  manual = manual_for(small_robot(), Effort { walks: 0, depth: 0, budget: 1000 })
+  expect manual == small_manual.utf8_lossy()
 }
 
 test "it says how far the checks reached, and admits that no dance turned up" {

@@ -12,6 +12,12 @@ check_dance() {
   dance=$(sed -n "s/.*--replay '\(.*\)'/\1/p" manual)
   test -n "$dance"
   test "$(registers_after "$dance")" = "3 3 3 3 1"
+
+  # The walkthrough has the same writes, and the picture that the robot shows after each.
+  sed -n '/^THE SECRET DANCE/,$s/^  \([^ ]*\) *state [0-9]* */\1 /p' manual |
+    sed "s/  \.\.\.and it's dancing!/ DANCING/" > predicted
+  "$PROGRAM" $robot --replay "$dance" | sed -n '2,$s/ [0-3 ]*/ /p' > shown
+  cmp predicted shown
 }
 
 # Replays the route of every nth state, and compares the registers with the manual's.
@@ -27,6 +33,42 @@ check_routes() {
   done < routes
 }
 
+# Replays each cell in every nth row of the transitions: the state's route, the cell's write and
+# then 12 writes at random, as the cell could name a wrong state that reads the same. That's only
+# promised if the manual is exact. All the registers are compared after each write.
+check_transitions() {
+  awk -v n="$1" '
+    /^[A-Z ]+$/ { section = $0 }
+    section == "STATES" && /^[0-9]/ {
+      registers[$1] = $2 " " $3 " " $4 " " $5 " " $6
+      for (i = 7; i <= NF; i++) if ($i ~ /=/) route[$1] = route[$1] " " $i
+    }
+    section == "TRANSITIONS" && /^state/ { for (i = 2; i <= NF; i++) write[writes++] = $i }
+    section == "TRANSITIONS" && /^[0-9]/ {
+      for (i = 2; i <= NF; i++) target[$1, write[i - 2]] = $i == "." ? $1 : $i
+      states++
+    }
+    END {
+      srand(1)
+      for (from = 0; from < states; from += n) for (cell = 0; cell < writes; cell++) {
+        sequence = route[from] " " write[cell]
+        for (i = 0; i < 12; i++) sequence = sequence " " write[int(rand() * writes)]
+        print sequence > "sequences"
+        state = 0
+        print "reset", registers[state]
+        count = split(sequence, sent, " ")
+        for (i = 1; i <= count; i++) {
+          state = target[state, sent[i]]
+          print sent[i], registers[state]
+        }
+      }
+    }' manual > predicted
+  test "$(wc -l < sequences)" -eq "$2"
+  while read -r sequence; do "$PROGRAM" $robot --replay "$sequence"; done < sequences |
+    awk '$1 != "after" { print $1, $2, $3, $4, $5, $6 }' > shown
+  cmp predicted shown
+}
+
 robot="--seed 7 --states 600 --commands 12"
 started=$(date +%s)
 "$PROGRAM" $robot > manual
@@ -35,6 +77,7 @@ grep -q 'found 600 states' manual
 grep -q 'exact if the robot has at most 602 states' manual
 check_dance
 check_routes 1
+check_transitions 4 1800
 
 # This handshake is too long for the checks to stumble on.
 "$PROGRAM" $robot --secret 12 > manual
@@ -44,6 +87,8 @@ grep -q '^No dance turned up' manual
 robot="--states 10000 --commands 16"
 "$PROGRAM" $robot > manual
 grep -q 'found 10,000 states' manual
+grep -q 'exact if the robot has at most 10,001 states' manual
 grep -q 'ran out before depth 2' manual
 check_dance
 check_routes 250
+check_transitions 250 640

@@ -1,0 +1,53 @@
+THE MISSING MANUAL
+for the toy robot of `detective`
+
+REGISTERS
+A write is only a request. Read the registers back to see what the robot is really doing.
+
+address  name    takes    reads 0      reads 1  reads 2   reads 3
+0        EYES    0 1      shut         open     wide      starry
+1        ARMS    0        down         up       out       waving
+2        WHEELS  0        still        forward  backward  spinning
+3        VOICE   0        quiet        humming  beeping   singing
+4        STATUS  nothing  not dancing  dancing
+
+STATES
+The detective found 4 states. States that read the same differ in what they do later.
+
+state  EYES  ARMS  WHEELS  VOICE  STATUS  looks               route from reset
+0      0     0     0       0      0       /[-_-]\             (no writes)
+1      1     2     3       0      0       -[o_o]- @@          ARMS=0
+2      2     1     1       2      0       \[OvO]/ >>          ARMS=0 WHEELS=0
+3      3     3     2       1      1       ~[*~*]~ << DANCING  ARMS=0 WHEELS=0 EYES=1
+
+TRANSITIONS
+The state that each write leads to. A dot means that the robot stays as it is.
+
+state  EYES=0  EYES=1  ARMS=0  WHEELS=0  VOICE=0
+0      .       .       1       .         .
+1      0       .       .       2         .
+2      .       3       1       .         .
+3      0       0       0       0         0
+
+HOW FAR THE CHECKS REACHED
+- The tables reproduce all 21 observations that were made.
+- Each route was replayed from reset, and so was each write after it.
+- The tables predicted 0 random walks of 30 writes.
+- After each route, every sequence of up to 1 write was tried, and
+  further writes tested which state it ended in.
+- So this manual is exact if the robot has at most 4 states. If it has more,
+  some may be hidden too deeply for these checks, and other sequences may surprise you.
+
+THE BILL
+19 resets and 47 pokes (register writes), for 1 conjecture.
+
+THE SECRET DANCE
+The shortest known way to set it off takes 3 writes:
+
+  reset     state 0  /[-_-]\
+  ARMS=0    state 1  -[o_o]- @@
+  WHEELS=0  state 2  \[OvO]/ >>
+  EYES=1    state 3  ~[*~*]~ <<  ...and it's dancing!
+
+See for yourself:
+  detective --replay 'ARMS=0 WHEELS=0 EYES=1'
