@@ -36,11 +36,11 @@ pub fn Machine.next(self, state: State, command: Command) -> State {
 }
 
 pub fn Machine.run(self, from: State, sequence: [Command]) -> State {
-  claim if from == 0 { result == @state_after(sequence) }
+  claim result == @state_from(from, sequence)
 
   var state = from
   for at, command in sequence {
-    invariant if from == 0 { state == @state_after(sequence[..at]) }
+    invariant state == @state_from(from, sequence[..at])
 
     state = @next(state, command)
   }
@@ -56,12 +56,19 @@ pub spec fn Machine.target(self, state: State, command: Command) -> State {
   if command < @command_count { @targets[Int(state) * @command_count + command] } else { state }
 }
 
-// The state that a sequence leads to from reset.
-pub spec fn Machine.state_after(self, sequence: [Command]) -> State {
-  claim result < @readings.size
+pub spec fn Machine.state_from(self, from: State, sequence: [Command]) -> State {
+  claim if from < @readings.size { result < @readings.size }
 
-  last = sequence.last() else return 0
-  @target(@state_after(sequence[..sequence.size - 1]), last)
+  last = sequence.last() else return from
+  @target(@state_from(from, sequence[..sequence.size - 1]), last)
+}
+
+// The state that a sequence leads to from reset.
+pub spec fn Machine.state_after(self, sequence: [Command]) -> State { @state_from(0, sequence) }
+
+// What the registers read after a sequence from a state.
+pub spec fn Machine.reading_from(self, from: State, sequence: [Command]) -> Reading? {
+  @readings.get(@state_from(from, sequence))
 }
 
 // What the registers read after a sequence from reset.
