@@ -2,9 +2,11 @@
 import random
 import ./fingerprints { Fingerprint }
 import ./lab { Lab }
-import ./machine { Machine, State }
+import ./machine { Machine, Route, State }
 import ./notebook { Entry }
 import ./registers { Command }
+
+part proofs/attack
 
 pub const walk_length = 30
 
@@ -38,17 +40,39 @@ pub spec fn is_rehearsed(lab: Lab, sequence: [Command], commands: Int) -> Bool {
   }
 }
 
+// Whether the robot was read after each route and every sequence of up to `length` commands.
+pub spec fn are_detours_seen(lab: Lab, machine: Machine, routes: [Route], length: Int) -> Bool {
+  every route in routes {
+    every detour: List<Command> {
+      if detour.size <= length and detour.all(command => command < machine.command_count) {
+        lab.has_seen(route.sequence + detour)
+      }
+    }
+  }
+}
+
 // Fails with the first counterexample that turns up. The cheaper tests come first. No two of the
 // machine's states may behave the same.
 pub fn run(edit lab: Lab, edit rng: random.Rng, machine: Machine, effort: Effort) -> Coverage {
+  spec routes = machine.routes()
   claim if succeeds {
-    every route in machine.routes() { is_rehearsed(lab, route.sequence, machine.command_count) }
+    every route in routes { is_rehearsed(lab, route.sequence, machine.command_count) }
+  }
+
+  // It reports only the tests that it finished.
+  claim if succeeds { result.walks == walk.calls.size }
+  claim if succeeds and result.depth is some(depth) {
+    are_detours_seen(lab, machine, routes, depth + 1)
   }
 
   bases = rehearse(edit lab, machine)
+  spec rehearsed = lab
   var coverage = Coverage { walks: 0, depth: none }
   {
     while coverage.walks < effort.walks {
+      invariant lab.grew_from(rehearsed) and coverage.depth is none
+      invariant coverage.walks == walk.calls.size
+
       check_budget(lab, effort.budget)
       walk(edit lab, edit rng, machine, bases[rng.below(bases.size)])
       coverage.walks += 1
@@ -57,9 +81,14 @@ pub fn run(edit lab: Lab, edit rng: random.Rng, machine: Machine, effort: Effort
     // This is the HSI method: each route, then each detour, then the fingerprint of the state that
     // it should end in. Ruling out n hidden states takes every detour of up to n + 1 commands.
     sweep = Sweep { machine, fingerprints: fingerprints.of_states(machine), budget: effort.budget }
-    for base in bases { sweep.try_detours(edit lab, base, 0) }
+    sweep.try_all(edit lab, bases, 0)
     for depth in 0..=effort.depth {
-      for base in bases { sweep.try_detours(edit lab, base, depth + 1) }
+      invariant lab.grew_from(rehearsed)
+      invariant sweep.has_covered(lab, bases, depth)
+      invariant if coverage.depth is some(reached) { is_reached(lab, machine, routes, reached) }
+
+      sweep.try_all(edit lab, bases, depth + 1)
+      proof sweep.reaches(lab, bases, routes, depth)
       coverage.depth = depth
     }
   } catch BudgetSpent {} {}
@@ -82,12 +111,33 @@ fn walk(edit lab: Lab, edit rng: random.Rng, machine: Machine, from: Spot) {
 
 type Sweep { machine: read Machine, fingerprints: List<Fingerprint>, budget: Budget }
 
+fn Sweep.try_all(self, edit lab: Lab, bases: [Spot], length: Int) {
+  proved require length >= 0 and every base in bases { base.is_in(lab, @machine) }
+  claim lab.grew_from(old lab)
+  claim if succeeds {
+    every base in bases { @has_swept(lab, (old lab).writes(base.entry), length) }
+  }
+
+  for done, base in bases {
+    invariant lab.grew_from(old lab)
+    invariant every at in 0..done { @has_swept(lab, (old lab).writes(bases[at].entry), length) }
+
+    @try_detours(edit lab, base, length)
+  }
+}
+
 // Tries every sequence of exactly `length` commands, and confirms the state at the end of each.
 fn Sweep.try_detours(self, edit lab: Lab, from: Spot, length: Int) {
+  spec sent = (old lab).writes(from.entry)
+  proved require length >= 0 and from.is_in(lab, @machine)
   claim lab.grew_from(old lab)
+  claim if succeeds { @has_swept(lab, sent, length) }
 
   if length == 0 {
-    for experiment in @fingerprints[from.state] {
+    for done, experiment in @fingerprints[from.state] {
+      invariant lab.grew_from(old lab)
+      invariant every at in 0..done { lab.has_seen(sent + @fingerprints[from.state][at]) }
+
       check_budget(lab, @budget)
       _ = follow(edit lab, @machine, from, experiment)
     }
@@ -95,9 +145,14 @@ fn Sweep.try_detours(self, edit lab: Lab, from: Spot, length: Int) {
     return
   }
 
-  for command in 0..@machine.command_count {
+  for number in 0..@machine.command_count {
+    invariant lab.grew_from(old lab)
+    invariant every command: Command {
+      if command < number { @has_swept(lab, sent + [command], length - 1) }
+    }
+
     check_budget(lab, @budget)
-    @try_detours(edit lab, step(edit lab, @machine, from, u8(command)), length - 1)
+    @try_detours(edit lab, step(edit lab, @machine, from, u8(number)), length - 1)
   }
 }
 
@@ -107,6 +162,8 @@ fn rehearse(edit lab: Lab, machine: Machine) -> List<Spot> {
   claim if succeeds {
     every route in machine.routes() { is_rehearsed(lab, route.sequence, machine.command_count) }
   }
+
+  claim if succeeds { are_ends_of(result, machine.routes(), lab, machine) }
 
   routes = machine.routes()
   var bases = List<Spot>()

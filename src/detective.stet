@@ -55,6 +55,10 @@ pub fn investigate(command_count: CommandCount, effort: Effort) -> Findings uses
   claim are_confirmed(result.lab, result.machine, result.machine.routes())
   claim is_best_dance(result.lab, result.machine, result.machine.dance())
 
+  claim if result.coverage.depth is some(depth) {
+    attack.are_detours_seen(result.lab, result.machine, result.machine.routes(), depth + 1)
+  }
+
   // A second probe would move the robot behind the first one's back, and off its bill.
   claim Probe.attach.calls.size == 1
 
@@ -80,6 +84,10 @@ fn examine(edit lab: Lab, edit rng: random.Rng, machine: Machine, effort: Effort
 
   claim if succeeds { is_best_dance(lab, machine, machine.dance()) } by {
     dance_is_best(lab, machine)
+  }
+
+  claim if succeeds and result.depth is some(depth) {
+    attack.are_detours_seen(lab, machine, machine.routes(), depth + 1)
   }
 
   // The table only has some of the observations, and a counterexample among the rest is free.
