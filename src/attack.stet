@@ -1,8 +1,9 @@
 // Tries to prove a conjecture wrong, by comparing its predictions with the robot.
 import random
+import ./exactness { Trial, behave_alike }
 import ./fingerprints { Fingerprint }
 import ./lab { Lab }
-import ./machine { Machine, Route, State }
+import ./machine { Machine, Route, State, are_in_order, reaches }
 import ./notebook { Entry }
 import ./registers { Command }
 
@@ -51,6 +52,16 @@ pub spec fn are_detours_seen(lab: Lab, machine: Machine, routes: [Route], length
   }
 }
 
+// Whether every robot of up to `most_states` states that could have shown what this one did behaves
+// just like the machine.
+pub spec fn is_exact_up_to(lab: Lab, machine: Machine, most_states: Int) -> Bool {
+  every robot: Machine {
+    if robot.command_count == machine.command_count and robot.state_count() <= most_states {
+      if lab.agrees_with(robot) and lab.agrees_with(machine) { behave_alike(robot, machine) }
+    }
+  }
+}
+
 // Fails with the first counterexample that turns up. The cheaper tests come first. No two of the
 // machine's states may behave the same.
 pub fn run(edit lab: Lab, edit rng: random.Rng, machine: Machine, effort: Effort) -> Coverage {
@@ -63,6 +74,7 @@ pub fn run(edit lab: Lab, edit rng: random.Rng, machine: Machine, effort: Effort
   claim if succeeds { result.walks == walk.calls.size }
   claim if succeeds and result.depth is some(depth) {
     are_detours_seen(lab, machine, routes, depth + 1)
+      and is_exact_up_to(lab, machine, machine.state_count() + depth)
   }
 
   bases = rehearse(edit lab, machine)
@@ -164,8 +176,13 @@ fn rehearse(edit lab: Lab, machine: Machine) -> List<Spot> {
   }
 
   claim if succeeds { are_ends_of(result, machine.routes(), lab, machine) }
+  claim if succeeds { machine.routes().size == machine.state_count() }
 
   routes = machine.routes()
+
+  // The manual would count a state that it has no route to, and promise more than was checked.
+  if routes.size != machine.state_count() { panic("a state of the conjecture is out of reach") }
+
   var bases = List<Spot>()
   for done, route in routes {
     invariant every at in 0..done {

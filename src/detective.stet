@@ -2,6 +2,7 @@
 import random
 import ./angluin { Table }
 import ./attack { Counterexample, Coverage, Effort }
+import ./exactness
 import ./lab { Lab }
 import ./machine { Machine, Route }
 import ./notebook
@@ -59,6 +60,16 @@ pub fn investigate(command_count: CommandCount, effort: Effort) -> Findings uses
     attack.are_detours_seen(result.lab, result.machine, result.machine.routes(), depth + 1)
   }
 
+  // If the robot has no more states than the manual says, no sequence tells it from the machine.
+  claim every robot: Machine {
+    if result.coverage.depth is some(depth)
+        and robot.state_count() <= result.machine.state_count() + depth
+        and robot.command_count == result.machine.command_count
+        and result.lab.agrees_with(robot) {
+      exactness.behave_alike(robot, result.machine)
+    }
+  }
+
   // A second probe would move the robot behind the first one's back, and off its bill.
   claim Probe.attach.calls.size == 1
 
@@ -88,6 +99,7 @@ fn examine(edit lab: Lab, edit rng: random.Rng, machine: Machine, effort: Effort
 
   claim if succeeds and result.depth is some(depth) {
     attack.are_detours_seen(lab, machine, machine.routes(), depth + 1)
+      and attack.is_exact_up_to(lab, machine, machine.state_count() + depth)
   }
 
   // The table only has some of the observations, and a counterexample among the rest is free.

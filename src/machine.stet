@@ -76,6 +76,13 @@ pub spec fn Machine.reading_after(self, sequence: [Command]) -> Reading {
   @readings[@state_after(sequence)]
 }
 
+pub proof fn Machine.carries_on(self, first: [Command], rest: [Command]) {
+  decreases rest.size
+  claim @state_after(first + rest) == @state_from(@state_after(first), rest)
+
+  if rest.size > 0 { @carries_on(first, rest[..rest.size - 1]) }
+}
+
 // A way to get from reset to a state.
 pub data Route { state: State, sequence: List<Command> }
 

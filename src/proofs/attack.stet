@@ -65,11 +65,31 @@ proof fn Sweep.saw_detour(self, lab: Lab, sent: [Command], detour: [Command]) {
 // All that reaching a depth stands for.
 spec fn is_reached(lab: Lab, machine: Machine, routes: [Route], depth: Int) -> Bool {
   are_detours_seen(lab, machine, routes, depth + 1)
+    and is_exact_up_to(lab, machine, machine.state_count() + depth)
+}
+
+proof fn stays_exact(earlier: Lab, lab: Lab, machine: Machine, most_states: Int) {
+  about lab.grew_from(earlier), is_exact_up_to(earlier, machine, most_states)
+  claim if lab.grew_from(earlier) and is_exact_up_to(earlier, machine, most_states) {
+    is_exact_up_to(lab, machine, most_states)
+  }
 }
 
 proof fn Sweep.reaches(self, lab: Lab, bases: [Spot], routes: [Route], depth: Int) {
   require are_ends_of(bases, routes, lab, @machine) and @has_covered(lab, bases, depth + 1)
+  require @is_sound(routes) and depth >= 0
   claim is_reached(lab, @machine, routes, depth)
+
+  prove every robot: Machine {
+    if robot.command_count == @machine.command_count
+        and robot.state_count() <= @machine.state_count() + depth
+        and lab.agrees_with(robot)
+        and lab.agrees_with(@machine) {
+      behave_alike(robot, @machine)
+    }
+  } by {
+    @pins_down(lab, routes, robot, depth)
+  }
 
   prove every route in routes {
     every detour: List<Command> {
@@ -79,5 +99,89 @@ proof fn Sweep.reaches(self, lab: Lab, bases: [Spot], routes: [Route], depth: In
     }
   } by {
     @saw_detour(lab, route.sequence, detour)
+  }
+}
+
+spec fn Sweep.is_sound(self, routes: [Route]) -> Bool {
+  fingerprints.are_harmonized(@machine, @fingerprints)
+    and routes.size == @machine.state_count()
+    and are_in_order(routes)
+    and reaches(routes, 0, 0)
+    and every route in routes { @machine.state_after(route.sequence) == route.state }
+}
+
+spec fn Sweep.trial_of(self, robot: Machine) -> Trial {
+  Trial { robot, conjecture: @machine, fingerprints: @fingerprints }
+}
+
+proof fn Sweep.pins_down(self, lab: Lab, routes: [Route], robot: Machine, depth: Int) {
+  require @is_sound(routes) and depth >= 0
+  require every route in routes {
+    every length in 0..=depth + 1 { @has_swept(lab, route.sequence, length) }
+  }
+
+  require robot.command_count == @machine.command_count
+    and robot.state_count() <= routes.size + depth
+  require lab.agrees_with(robot) and lab.agrees_with(@machine)
+  claim behave_alike(robot, @machine)
+
+  trial = @trial_of(robot)
+  prove every route in routes {
+    trial.acts_as(robot.state_after(route.sequence), route.state, depth + 1)
+  } by {
+    @shows_acting(lab, robot, route.sequence, depth + 1)
+  }
+
+  trial.is_conclusive(routes.map(route => (robot.state_after(route.sequence), route.state)), depth)
+}
+
+proof fn Sweep.shows_acting(self, lab: Lab, robot: Machine, sent: [Command], depth: Int) {
+  require depth >= 0 and every length in 0..=depth { @has_swept(lab, sent, length) }
+  require lab.agrees_with(robot) and lab.agrees_with(@machine)
+  decreases depth
+  claim @trial_of(robot).acts_as(robot.state_after(sent), @machine.state_after(sent), depth)
+
+  prove @has_swept(lab, sent, 0)
+
+  @shows_passing(lab, robot, sent)
+  prove every command: Command {
+    if depth > 0 and command < @machine.command_count {
+      @trial_of(robot).acts_as(
+        robot.state_after(sent + [command]),
+        @machine.state_after(sent + [command]),
+        depth - 1,
+      )
+    }
+  } by {
+    prove every length in 0..depth { @has_swept(lab, sent + [command], length) } by {
+      prove @has_swept(lab, sent, length + 1)
+    }
+
+    @shows_acting(lab, robot, sent + [command], depth - 1)
+  }
+}
+
+proof fn Sweep.shows_passing(self, lab: Lab, robot: Machine, sent: [Command]) {
+  require @has_swept(lab, sent, 0) and lab.agrees_with(robot) and lab.agrees_with(@machine)
+  claim @trial_of(robot).passes(robot.state_after(sent), @machine.state_after(sent))
+
+  state = @machine.state_after(sent)
+  prove every experiment in @fingerprints[state] {
+    every rest: List<Command> {
+      if rest.is_prefix_of(experiment) { lab.has_seen(sent + rest) }
+    }
+  } by {
+    lab.saw_the_way(sent + experiment, sent.size + rest.size)
+    prove (sent + experiment)[..sent.size + rest.size] == sent + rest
+  }
+
+  prove every rest: List<Command> {
+    if fingerprints.tries(@fingerprints[state], rest) {
+      robot.reading_from(robot.state_after(sent), rest) == @machine.reading_from(state, rest)
+    }
+  } by {
+    prove lab.has_seen(sent + rest)
+    robot.carries_on(sent, rest)
+    @machine.carries_on(sent, rest)
   }
 }
