@@ -83,7 +83,6 @@ pub fn run(edit lab: Lab, edit rng: random.Rng, machine: Machine, effort: Effort
   {
     while coverage.walks < effort.walks {
       invariant lab.grew_from(rehearsed) and coverage.depth is none
-      invariant coverage.walks == walk.calls.size
 
       check_budget(lab, effort.budget)
       walk(edit lab, edit rng, machine, bases[rng.below(bases.size)])
@@ -96,8 +95,9 @@ pub fn run(edit lab: Lab, edit rng: random.Rng, machine: Machine, effort: Effort
     sweep.try_all(edit lab, bases, 0)
     for depth in 0..=effort.depth {
       invariant lab.grew_from(rehearsed)
+
+      // A depth counts only once all the shorter detours have been tried too.
       invariant sweep.has_covered(lab, bases, depth)
-      invariant if coverage.depth is some(reached) { is_reached(lab, machine, routes, reached) }
 
       sweep.try_all(edit lab, bases, depth + 1)
       proof sweep.reaches(lab, bases, routes, depth)
@@ -130,12 +130,7 @@ fn Sweep.try_all(self, edit lab: Lab, bases: [Spot], length: Int) {
     every base in bases { @has_swept(lab, (old lab).writes(base.entry), length) }
   }
 
-  for done, base in bases {
-    invariant lab.grew_from(old lab)
-    invariant every at in 0..done { @has_swept(lab, (old lab).writes(bases[at].entry), length) }
-
-    @try_detours(edit lab, base, length)
-  }
+  for base in bases { @try_detours(edit lab, base, length) }
 }
 
 // Tries every sequence of exactly `length` commands, and confirms the state at the end of each.
@@ -147,7 +142,6 @@ fn Sweep.try_detours(self, edit lab: Lab, from: Spot, length: Int) {
 
   if length == 0 {
     for done, experiment in @fingerprints[from.state] {
-      invariant lab.grew_from(old lab)
       invariant every at in 0..done { lab.has_seen(sent + @fingerprints[from.state][at]) }
 
       check_budget(lab, @budget)
@@ -212,14 +206,7 @@ fn follow(edit lab: Lab, machine: Machine, from: Spot, sequence: [Command]) -> S
   }
 
   var spot = from
-  for done, command in sequence {
-    invariant lab.grew_from(old lab)
-    invariant if from.is_in(old lab, machine) {
-      spot.is_in(lab, machine) and lab.writes(spot.entry) == sent + sequence[..done]
-    }
-
-    spot = step(edit lab, machine, spot, command)
-  }
+  for command in sequence { spot = step(edit lab, machine, spot, command) }
 
   spot
 }

@@ -119,9 +119,7 @@ proof fn dance_is_best(lab: Lab, machine: Machine) {
   claim is_best_dance(lab, machine, machine.dance())
 
   dance = machine.dance()
-  prove every seen in lab.probe.sightings { seen.writes.size <= 1 << 32 }
   if dance is some(route) {
-    prove lab.has_seen(route.sequence)
     prove every length in 0..=route.sequence.size {
       is_confirmed(lab, machine, route.sequence[..length])
     } by {

@@ -83,8 +83,6 @@ proof fn Trial.is_listed(self, real: State, state: State, depth: Int) {
   claim @actors(depth).has(Int(real))
 
   prove @is_actor(real, depth) and range_list(0, @robot.state_count())[real] == real
-
-  filter_is(range_list(0, @robot.state_count()), other => @is_actor(other, depth))
 }
 
 proof fn Trial.passes_as_one(self, real: State, a: State, b: State) {
@@ -134,7 +132,6 @@ proof fn Trial.settles(self, depth: Int) {
     }
 
     counts_more(states, real => @is_actor(real, depth + 1), real => @is_actor(real, depth))
-    prove @actors(depth + 1).size < @actors(depth).size <= @robot.state_count()
     @settles(depth - 1)
   }
 }
@@ -158,8 +155,6 @@ proof fn Trial.keeps_acting(self, sequence: [Command], depth: Int) {
     if last < @conjecture.command_count {
       real = @robot.state_after(sequence)
       state = @conjecture.state_after(sequence)
-      prove @acts_as(real, state, depth)
-      prove @is_actor(real, depth + 1)
       prove every other: State {
         if @acts_as(real, other, depth + 1) { other == state }
       } by {

@@ -45,7 +45,6 @@ pub fn of_states(machine: Machine) -> List<Fingerprint> {
   everyone = List.filled_by(machine.state_count(), at => Suspect { state: u32(at), now: u32(at) })
   var pending = Lineup { suspects: everyone }.split(machine)
   while pending.pop() is some(lineup) {
-    invariant fingerprints.size == machine.state_count()
     invariant every waiting in pending { waiting.is_current(machine) }
     invariant is_on_track(machine, fingerprints, pending)
 
@@ -65,7 +64,6 @@ pub fn of_states(machine: Machine) -> List<Fingerprint> {
     // The experiment has nothing more to tell, so any suspects that are left need a new one.
     if not lineup.experiment.is_empty() {
       for done, suspect in lineup.suspects {
-        invariant has_grown(prints_before, fingerprints)
         invariant every at in 0..done {
           fingerprints[lineup.suspects[at].state].has(lineup.experiment)
         }

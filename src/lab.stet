@@ -123,9 +123,9 @@ fn drive(edit probe: Probe, edit backlog: List<Command>, known: Notebook, target
   probe.reset()
   known.trace_back(target, edit backlog)
   while backlog.pop() is some(command) {
+    // The backlog holds the rest of the sequence, last command first.
     invariant probe.since_reset + backlog.reversed() == sequence
     invariant Bus.write.calls.size == probe.since_reset.size
-    invariant probe.bill.pokes == old probe.bill.pokes + probe.since_reset.size
 
     probe.poke(command)
   }

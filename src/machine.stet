@@ -39,11 +39,7 @@ pub fn Machine.run(self, from: State, sequence: [Command]) -> State {
   claim result == @state_from(from, sequence)
 
   var state = from
-  for at, command in sequence {
-    invariant state == @state_from(from, sequence[..at])
-
-    state = @next(state, command)
-  }
+  for command in sequence { state = @next(state, command) }
 
   state
 }

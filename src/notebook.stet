@@ -51,17 +51,6 @@ pub spec fn sent_before(observations: [Observation], entry: Int) -> [Command] {
   sent_before(observations, observations[entry].previous) + [observations[entry].command]
 }
 
-// Later observations don't change an entry's sequence.
-pub proof fn sequences_are_kept(before: [Observation], after: [Observation], entry: Int) {
-  require before.is_prefix_of(after) and entry < before.size
-  decreases max(entry, 0)
-  claim sent_before(after, entry) == sent_before(before, entry)
-
-  if 0 < entry and before[entry].previous < entry {
-    sequences_are_kept(before, after, before[entry].previous)
-  }
-}
-
 // Whether any observation was made after the sequence of `previous` and then `command`.
 pub spec fn has_tried(observations: [Observation], previous: Int, command: Command) -> Bool {
   any entry in 0..observations.size {
@@ -128,8 +117,6 @@ pub fn Notebook.record(edit self, observation: Observation) -> Entry {
   claim @observations == old @observations + [observation] and result == (old @observations).size
   claim every kept in 0..result {
     sent_before(@observations, kept) == sent_before(old @observations, kept)
-  } by {
-    sequences_are_kept(old @observations, @observations, kept)
   }
 
   entry = u32(@observations.size)

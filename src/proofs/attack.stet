@@ -56,10 +56,7 @@ proof fn Sweep.saw_detour(self, lab: Lab, sent: [Command], detour: [Command]) {
   decreases detour.size
   claim lab.has_seen(sent + detour)
 
-  if detour.size > 0 {
-    @saw_detour(lab, sent + [detour[0]], detour[1..])
-    prove sent + [detour[0]] + detour[1..] == sent + detour
-  }
+  if detour.size > 0 { @saw_detour(lab, sent + [detour[0]], detour[1..]) }
 }
 
 // All that reaching a depth stands for.
@@ -141,8 +138,6 @@ proof fn Sweep.shows_acting(self, lab: Lab, robot: Machine, sent: [Command], dep
   decreases depth
   claim @trial_of(robot).acts_as(robot.state_after(sent), @machine.state_after(sent), depth)
 
-  prove @has_swept(lab, sent, 0)
-
   @shows_passing(lab, robot, sent)
   prove every command: Command {
     if depth > 0 and command < @machine.command_count {
@@ -172,7 +167,6 @@ proof fn Sweep.shows_passing(self, lab: Lab, robot: Machine, sent: [Command]) {
     }
   } by {
     lab.saw_the_way(sent + experiment, sent.size + rest.size)
-    prove (sent + experiment)[..sent.size + rest.size] == sent + rest
   }
 
   prove every rest: List<Command> {
@@ -180,6 +174,7 @@ proof fn Sweep.shows_passing(self, lab: Lab, robot: Machine, sent: [Command]) {
       robot.reading_from(robot.state_after(sent), rest) == @machine.reading_from(state, rest)
     }
   } by {
+    // Both predict that sighting, and get to it by way of their state after `sent`.
     prove lab.has_seen(sent + rest)
     robot.carries_on(sent, rest)
     @machine.carries_on(sent, rest)

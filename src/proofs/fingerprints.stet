@@ -97,20 +97,10 @@ proof fn split_keeps_track(
   claim is_on_track(machine, fingerprints, rest + groups)
 
   prove every state: State {
-    if advanced.has(state) { are_together(groups, state, state) }
-  }
-
-  prove every state: State {
     every sequence: List<Command> {
       if will_try(fingerprints, rest + [lineup], state, sequence) {
         will_try(fingerprints, rest + groups, state, sequence)
       }
-    }
-  }
-
-  prove every state: State {
-    if state < fingerprints.size and lineup.has(state) {
-      will_try(fingerprints, rest + groups, state, advanced.experiment)
     }
   }
 }
