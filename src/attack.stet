@@ -66,6 +66,7 @@ pub spec fn is_exact_up_to(lab: Lab, machine: Machine, most_states: Int) -> Bool
 // machine's states may behave the same.
 pub fn run(edit lab: Lab, edit rng: random.Rng, machine: Machine, effort: Effort) -> Coverage {
   spec routes = machine.routes()
+  claim if succeeds { routes.size == machine.state_count() }
   claim if succeeds {
     every route in routes { is_rehearsed(lab, route.sequence, machine.command_count) }
   }

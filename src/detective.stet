@@ -53,6 +53,11 @@ pub spec fn is_best_dance(lab: Lab, machine: Machine, dance: Route?) -> Bool {
 pub fn investigate(command_count: CommandCount, effort: Effort) -> Findings uses Bus {
   claim notebook.reproduces(result.machine, result.lab.notebook.observations)
   claim result.lab.agrees_with(result.machine)
+
+  // The claims below would say less of a machine that left out a command or a state's route.
+  claim result.machine.command_count == command_count
+  claim result.machine.routes().size == result.machine.state_count()
+
   claim are_confirmed(result.lab, result.machine, result.machine.routes())
   claim is_best_dance(result.lab, result.machine, result.machine.dance())
 
@@ -64,7 +69,7 @@ pub fn investigate(command_count: CommandCount, effort: Effort) -> Findings uses
   claim every robot: Machine {
     if result.coverage.depth is some(depth)
         and robot.state_count() <= result.machine.state_count() + depth
-        and robot.command_count == result.machine.command_count
+        and robot.command_count == command_count
         and result.lab.agrees_with(robot) {
       exactness.behave_alike(robot, result.machine)
     }
@@ -89,6 +94,7 @@ pub fn investigate(command_count: CommandCount, effort: Effort) -> Findings uses
 
 fn examine(edit lab: Lab, edit rng: random.Rng, machine: Machine, effort: Effort) -> Coverage {
   claim if succeeds { notebook.reproduces(machine, lab.notebook.observations) }
+  claim if succeeds { machine.routes().size == machine.state_count() }
   claim if succeeds {
     lab.agrees_with(machine) and are_confirmed(lab, machine, machine.routes())
   }

@@ -27,7 +27,8 @@ data Options {
 
 Options is cli.Cli { replay as "--replay WRITES" }
 
-fn run(options: Options) -> Text {
+// It can't use a clock, random numbers or any other port, so only the options decide the output.
+fn run(options: Options) -> Text uses nothing {
   Options { seed, states, commands, secret, walks, depth, budget, .. } = options
   with Bus = Robot.new(robot.generate(Model { seed, states, commands, secret })) {
     if options.replay is some(writes) { return replay.transcript(replay.parse(writes, commands)) }
