@@ -115,6 +115,7 @@ fn check_budget(lab: Lab, budget: Budget) {
 
 fn walk(edit lab: Lab, edit rng: random.Rng, machine: Machine, from: Spot) {
   claim lab.grew_from(old lab)
+  claim if succeeds { step.calls.size == walk_length }
 
   var spot = from
   for _ in 0..walk_length {
