@@ -39,22 +39,48 @@ commands takes about a million resets, 0.2 s and 80 MB. The whole default budget
 and about 1 GB, and the largest budget about ten times that.
 
 ## What's proved, checked and tested
+An observation is what the five registers read after a reset and some writes. The proofs follow
+those from the calls on the bus (src/probe.stet) to the findings that the manual is written from,
+and the main claims are on `investigate` in src/detective.stet. They say what holds if an
+investigation finishes. **They stop short of the printed text, which is only tested.**
+
 **Proved:**
-- The audit passes a machine exactly when it reproduces every observation in the notebook. It's run
-  at the end of every investigation, and no findings are returned unless it passes.
-- An experiment never changes or loses an earlier observation, adds to the bill exactly the resets
-  and pokes that it sends, and sends none if the notebook finds the answer.
-- In the learned machine, each route leads to its state, and the dance leads to a state that dances.
+- The notebook has one entry for each observation, with what the robot showed and the writes that it
+  had been sent since its reset. No entry is ever changed or lost.
+- Each route, each write after a route and each step of the dance was tried on the robot from reset.
+- In the learned machine, each route leads to its state, no route is longer than it need be, and no
+  state that can be reached is left out. The dance is a shortest way to a state that dances, and is
+  missing only if there's none.
+- If the checks reached a depth, every sequence of up to one more write than that was tried after
+  each route. The number of walks that's reported is the number that ran to their full length.
+- An experiment whose answer was ever observed sends nothing. Any other costs at most one reset and
+  its own writes, and adds to the bill exactly the resets and pokes that it sends.
+- What the simulated robot shows depends only on its wiring and the writes since its reset.
+
+**Checked on every run,** which panics and prints no manual if either is false:
+- The learned machine reproduces every observation. The audit that checks this is proved to pass
+  exactly the machines that do.
+- Every state of the learned machine has a route.
+
+**Proved of any findings that pass those two checks:**
+- Along the routes, the writes after them and the dance, the robot showed what the machine says.
+- If the robot was ever seen to dance, the findings have a dance, and none that was seen is shorter.
+- If the checks reached a depth, take any robot with the same commands that would have given the
+  same observations, and has at most that many states more than the machine. No sequence tells it
+  from the machine (src/exactness.stet).
+
+The proofs about the detective hold for any robot on the bus, and those about the simulated robot
+are separate. That the two fit together is only tested.
 
 **Enforced by the compiler:** the detective can't see the robot's wiring, and reaches the bus only
-through the lab (package.stet).
-
-**Checked on every run:** each route in the manual, including the dance, and each write after it, is
-tried on the robot from reset.
+through the lab's one probe, which can't be copied (package.stet). Nothing but the options goes into
+a robot or its manual, since that code can use no clock, file or outside source of chance.
 
 **Only tested,** mostly on generated robots, against a spy's own record or the real wiring:
-- The notebook holds what the robot really showed, and finds every answer that it holds.
-- The printed tables, dance and bill agree with the robot.
-- Routes and the dance are the shortest known, and a dance that was seen is never left out.
-- The manual is exact for a robot that's as small as it says, and reports only finished checks.
-- The same options give the same manual, and 600 states take no more than seconds.
+- The printed tables, the dance's walkthrough and its command, the bill, and the numbers in "How far
+  the checks reached" agree with the robot. For 600 and 10,000 states, the dance and samples of the
+  routes and transitions are replayed on the built program.
+- An investigation finishes, never trips those two checks, and stops testing at the budget.
+- The checks go as deep as was asked if the budget allows.
+- A generated robot has the states and secret that were asked for, and `--replay` shows it truly.
+- 600 states take no more than seconds.
