@@ -117,3 +117,14 @@ test "tests stop when the budget is spent, and the coverage admits it" {
   findings = findings_for(lock, effort(depth: 1000, budget: 200))
   expect findings.coverage.depth == 3 and 200 <= findings.lab.bill().pokes < 205
 }
+
+// Each budget runs out just as a conjecture has given two routes to one state of the robot.
+test "no two routes lead to the same state of the robot, even when the budget runs out" {
+  (model, budget) = each(
+    (Model { seed: 46, states: 22, commands: 2, secret: 3 }, 92),
+    (Model { seed: 428, states: 31, commands: 2, secret: 0 }, 2361),
+  )
+  wiring = robot.generate(model)
+  routes = findings_for(wiring, effort(walks: 1000, depth: 2, budget: budget)).machine.routes()
+  expect Set.of(routes.map(route => wiring.run(0, route.sequence))).size == routes.size
+}
