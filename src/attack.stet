@@ -41,6 +41,21 @@ pub spec fn is_rehearsed(lab: Lab, sequence: [Command], commands: Int) -> Bool {
   }
 }
 
+// Whether any two routes were tried with the same writes after them, which the machine says end in
+// different readings. If the robot agreed, no two of the routes lead to the same state of it.
+pub spec fn are_told_apart(lab: Lab, machine: Machine, routes: [Route]) -> Bool {
+  every a in routes {
+    every b in routes {
+      a.state == b.state or any writes: List<Command> {
+        lab.has_seen(a.sequence + writes)
+          and lab.has_seen(b.sequence + writes)
+          and machine.reading_after(a.sequence + writes)
+            != machine.reading_after(b.sequence + writes)
+      }
+    }
+  }
+}
+
 // Whether the robot was read after each route and every sequence of up to `length` commands.
 pub spec fn are_detours_seen(lab: Lab, machine: Machine, routes: [Route], length: Int) -> Bool {
   every route in routes {
@@ -70,6 +85,8 @@ pub fn run(edit lab: Lab, edit rng: random.Rng, machine: Machine, effort: Effort
   claim if succeeds {
     every route in routes { is_rehearsed(lab, route.sequence, machine.command_count) }
   }
+
+  claim if succeeds { are_told_apart(lab, machine, routes) }
 
   // It reports only the tests that it finished.
   claim if succeeds { result.walks == walk.calls.size }

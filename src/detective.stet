@@ -59,6 +59,7 @@ pub fn investigate(command_count: CommandCount, effort: Effort) -> Findings uses
   claim result.machine.routes().size == result.machine.state_count()
 
   claim are_confirmed(result.lab, result.machine, result.machine.routes())
+  claim attack.are_told_apart(result.lab, result.machine, result.machine.routes())
   claim is_best_dance(result.lab, result.machine, result.machine.dance())
 
   claim if result.coverage.depth is some(depth) {
@@ -99,6 +100,7 @@ fn examine(edit lab: Lab, edit rng: random.Rng, machine: Machine, effort: Effort
     lab.agrees_with(machine) and are_confirmed(lab, machine, machine.routes())
   }
 
+  claim if succeeds { attack.are_told_apart(lab, machine, machine.routes()) }
   claim if succeeds { is_best_dance(lab, machine, machine.dance()) } by {
     dance_is_best(lab, machine)
   }
