@@ -64,6 +64,8 @@ investigation finishes. **They stop short of the printed text, which is only tes
 
 **Proved of any findings that pass those two checks:**
 - Along the routes, the writes after them and the dance, the robot showed what the machine says.
+- No two routes lead to the same state of the robot, whatever the budget. It was given the same
+  writes after both, and then read differently.
 - If the robot was ever seen to dance, the findings have a dance, and none that was seen is shorter.
 - If the checks reached a depth, take any robot with the same commands that would have given the
   same observations, and has at most that many states more than the machine. No sequence tells it

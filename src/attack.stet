@@ -15,7 +15,7 @@ pub const walk_length = 30
 pub type Budget = Int where 0 <= it <= 1_000_000_000
 
 // How hard to attack each conjecture. `depth` is the number of hidden states to rule out. No walk
-// or systematic test starts once the whole investigation has spent `budget` pokes.
+// or detour starts once the whole investigation has spent `budget` pokes.
 pub data Effort { walks: Size, depth: Size, budget: Budget }
 
 // The tests that a conjecture passed. If `depth` is some, the conjecture is exact unless the robot
@@ -41,17 +41,21 @@ pub spec fn is_rehearsed(lab: Lab, sequence: [Command], commands: Int) -> Bool {
   }
 }
 
-// Whether any two routes were tried with the same writes after them, which the machine says end in
-// different readings. If the robot agreed, no two of the routes lead to the same state of it.
+// Whether two sequences were tried with the same writes after them, and the machine says that the
+// two runs end in different readings.
+pub spec fn is_seen_to_differ(lab: Lab, machine: Machine, a: [Command], b: [Command]) -> Bool {
+  any writes: List<Command> {
+    lab.has_seen(a + writes)
+      and lab.has_seen(b + writes)
+      and machine.reading_after(a + writes) != machine.reading_after(b + writes)
+  }
+}
+
+// Whether that's so of any two routes. If the robot agreed, no two lead to the same state of it.
 pub spec fn are_told_apart(lab: Lab, machine: Machine, routes: [Route]) -> Bool {
   every a in routes {
     every b in routes {
-      a.state == b.state or any writes: List<Command> {
-        lab.has_seen(a.sequence + writes)
-          and lab.has_seen(b.sequence + writes)
-          and machine.reading_after(a.sequence + writes)
-            != machine.reading_after(b.sequence + writes)
-      }
+      a.state == b.state or is_seen_to_differ(lab, machine, a.sequence, b.sequence)
     }
   }
 }
@@ -98,21 +102,25 @@ pub fn run(edit lab: Lab, edit rng: random.Rng, machine: Machine, effort: Effort
   bases = rehearse(edit lab, machine)
   spec rehearsed = lab
   var coverage = Coverage { walks: 0, depth: none }
+  while coverage.walks < effort.walks and not is_spent(lab, effort.budget) {
+    invariant lab.grew_from(rehearsed) and coverage.depth is none
+
+    walk(edit lab, edit rng, machine, bases[rng.below(bases.size)])
+    coverage.walks += 1
+  }
+
+  // The table told the states apart by its own sequences, which needn't be the routes. The manual
+  // says that each route leads to a state of its own, so that's confirmed whatever the budget.
+  sweep = Sweep { machine, fingerprints: fingerprints.of_states(machine), budget: effort.budget }
+  sweep.identify_all(edit lab, bases)
+  proof sweep.tells_apart(lab, bases, routes)
+  spec identified = lab
+
+  // This is the HSI method: each route, then each detour, then the fingerprint of the state that it
+  // should end in. Ruling out n hidden states takes every detour of up to n + 1 commands.
   {
-    while coverage.walks < effort.walks {
-      invariant lab.grew_from(rehearsed) and coverage.depth is none
-
-      check_budget(lab, effort.budget)
-      walk(edit lab, edit rng, machine, bases[rng.below(bases.size)])
-      coverage.walks += 1
-    }
-
-    // This is the HSI method: each route, then each detour, then the fingerprint of the state that
-    // it should end in. Ruling out n hidden states takes every detour of up to n + 1 commands.
-    sweep = Sweep { machine, fingerprints: fingerprints.of_states(machine), budget: effort.budget }
-    sweep.try_all(edit lab, bases, 0)
     for depth in 0..=effort.depth {
-      invariant lab.grew_from(rehearsed)
+      invariant lab.grew_from(identified)
 
       // A depth counts only once all the shorter detours have been tried too.
       invariant sweep.has_covered(lab, bases, depth)
@@ -126,9 +134,7 @@ pub fn run(edit lab: Lab, edit rng: random.Rng, machine: Machine, effort: Effort
   coverage
 }
 
-fn check_budget(lab: Lab, budget: Budget) {
-  if lab.bill().pokes >= budget { fail BudgetSpent {} }
-}
+fn is_spent(lab: Lab, budget: Budget) -> Bool { lab.bill().pokes >= budget }
 
 fn walk(edit lab: Lab, edit rng: random.Rng, machine: Machine, from: Spot) {
   claim lab.grew_from(old lab)
@@ -141,6 +147,28 @@ fn walk(edit lab: Lab, edit rng: random.Rng, machine: Machine, from: Spot) {
 }
 
 type Sweep { machine: read Machine, fingerprints: List<Fingerprint>, budget: Budget }
+
+// Confirms which state the robot is in, by running that state's fingerprint.
+fn Sweep.identify(self, edit lab: Lab, spot: Spot) {
+  spec sent = (old lab).writes(spot.entry)
+  proved require spot.is_in(lab, @machine)
+  claim lab.grew_from(old lab)
+  claim if succeeds { @has_swept(lab, sent, 0) }
+
+  for done, experiment in @fingerprints[spot.state] {
+    invariant every at in 0..done { lab.has_seen(sent + @fingerprints[spot.state][at]) }
+
+    _ = follow(edit lab, @machine, spot, experiment)
+  }
+}
+
+fn Sweep.identify_all(self, edit lab: Lab, bases: [Spot]) {
+  proved require every base in bases { base.is_in(lab, @machine) }
+  claim lab.grew_from(old lab)
+  claim if succeeds { @has_covered(lab, bases, 0) }
+
+  for base in bases { @identify(edit lab, base) }
+}
 
 fn Sweep.try_all(self, edit lab: Lab, bases: [Spot], length: Int) {
   proved require length >= 0 and every base in bases { base.is_in(lab, @machine) }
@@ -159,16 +187,7 @@ fn Sweep.try_detours(self, edit lab: Lab, from: Spot, length: Int) {
   claim lab.grew_from(old lab)
   claim if succeeds { @has_swept(lab, sent, length) }
 
-  if length == 0 {
-    for done, experiment in @fingerprints[from.state] {
-      invariant every at in 0..done { lab.has_seen(sent + @fingerprints[from.state][at]) }
-
-      check_budget(lab, @budget)
-      _ = follow(edit lab, @machine, from, experiment)
-    }
-
-    return
-  }
+  if length == 0 { return @identify(edit lab, from) }
 
   for number in 0..@machine.command_count {
     invariant lab.grew_from(old lab)
@@ -176,7 +195,7 @@ fn Sweep.try_detours(self, edit lab: Lab, from: Spot, length: Int) {
       if command < number { @has_swept(lab, sent + [command], length - 1) }
     }
 
-    check_budget(lab, @budget)
+    if is_spent(lab, @budget) { fail BudgetSpent {} }
     @try_detours(edit lab, step(edit lab, @machine, from, u8(number)), length - 1)
   }
 }

@@ -156,11 +156,15 @@ proof fn Sweep.shows_acting(self, lab: Lab, robot: Machine, sent: [Command], dep
   }
 }
 
-proof fn Sweep.shows_passing(self, lab: Lab, robot: Machine, sent: [Command]) {
-  require @has_swept(lab, sent, 0) and lab.agrees_with(robot) and lab.agrees_with(@machine)
-  claim @trial_of(robot).passes(robot.state_after(sent), @machine.state_after(sent))
+proof fn Sweep.saw_fingerprint(self, lab: Lab, sent: [Command]) {
+  spec state = @machine.state_after(sent)
 
-  state = @machine.state_after(sent)
+  require @has_swept(lab, sent, 0)
+
+  claim every rest: List<Command> {
+    if fingerprints.tries(@fingerprints[state], rest) { lab.has_seen(sent + rest) }
+  }
+
   prove every experiment in @fingerprints[state] {
     every rest: List<Command> {
       if rest.is_prefix_of(experiment) { lab.has_seen(sent + rest) }
@@ -168,7 +172,14 @@ proof fn Sweep.shows_passing(self, lab: Lab, robot: Machine, sent: [Command]) {
   } by {
     lab.saw_the_way(sent + experiment, sent.size + rest.size)
   }
+}
 
+proof fn Sweep.shows_passing(self, lab: Lab, robot: Machine, sent: [Command]) {
+  require @has_swept(lab, sent, 0) and lab.agrees_with(robot) and lab.agrees_with(@machine)
+  claim @trial_of(robot).passes(robot.state_after(sent), @machine.state_after(sent))
+
+  state = @machine.state_after(sent)
+  @saw_fingerprint(lab, sent)
   prove every rest: List<Command> {
     if fingerprints.tries(@fingerprints[state], rest) {
       robot.reading_from(robot.state_after(sent), rest) == @machine.reading_from(state, rest)
@@ -178,5 +189,43 @@ proof fn Sweep.shows_passing(self, lab: Lab, robot: Machine, sent: [Command]) {
     prove lab.has_seen(sent + rest)
     robot.carries_on(sent, rest)
     @machine.carries_on(sent, rest)
+  }
+}
+
+proof fn Sweep.tells_apart(self, lab: Lab, bases: [Spot], routes: [Route]) {
+  require are_ends_of(bases, routes, lab, @machine) and @has_covered(lab, bases, 0)
+  require @is_sound(routes)
+  claim are_told_apart(lab, @machine, routes)
+
+  prove every a in routes {
+    every b in routes {
+      a.state == b.state or is_seen_to_differ(lab, @machine, a.sequence, b.sequence)
+    }
+  } by {
+    if a.state != b.state { @shows_difference(lab, a.sequence, b.sequence) }
+  }
+}
+
+proof fn Sweep.shows_difference(self, lab: Lab, a: [Command], b: [Command]) {
+  require fingerprints.are_harmonized(@machine, @fingerprints)
+  require @has_swept(lab, a, 0) and @has_swept(lab, b, 0)
+  require @machine.state_after(a) != @machine.state_after(b)
+  claim is_seen_to_differ(lab, @machine, a, b)
+
+  @saw_fingerprint(lab, a)
+  @saw_fingerprint(lab, b)
+  prove every rest: List<Command> {
+    @machine.reading_from(@machine.state_after(a), rest) == @machine.reading_after(a + rest)
+      and @machine.reading_from(@machine.state_after(b), rest) == @machine.reading_after(b + rest)
+  } by {
+    @machine.carries_on(a, rest)
+    @machine.carries_on(b, rest)
+  }
+}
+
+proof fn stays_apart(earlier: Lab, lab: Lab, machine: Machine, routes: [Route]) {
+  about lab.grew_from(earlier), are_told_apart(earlier, machine, routes)
+  claim if lab.grew_from(earlier) and are_told_apart(earlier, machine, routes) {
+    are_told_apart(lab, machine, routes)
   }
 }
