@@ -137,11 +137,23 @@ pub fn run(edit lab: Lab, edit rng: random.Rng, machine: Machine, effort: Effort
 fn is_spent(lab: Lab, budget: Budget) -> Bool { lab.bill().pokes >= budget }
 
 fn walk(edit lab: Lab, edit rng: random.Rng, machine: Machine, from: Spot) {
+  spec sent = (old lab).writes(from.entry)
+  proved require from.is_in(lab, machine)
   claim lab.grew_from(old lab)
   claim if succeeds { step.calls.size == walk_length }
 
+  // Each step carries on from the one before.
+  claim if succeeds {
+    any seen in lab.probe.sightings {
+      sent.is_prefix_of(seen.writes) and seen.writes.size == sent.size + walk_length
+    }
+  }
+
   var spot = from
-  for _ in 0..walk_length {
+  for done in 0..walk_length {
+    invariant lab.has(spot.entry) and sent.is_prefix_of(lab.writes(spot.entry))
+    invariant lab.writes(spot.entry).size == sent.size + done
+
     spot = step(edit lab, machine, spot, u8(rng.below(machine.command_count)))
   }
 }

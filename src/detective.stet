@@ -76,6 +76,9 @@ pub fn investigate(command_count: CommandCount, effort: Effort) -> Findings uses
     }
   }
 
+  // The coverage is that of the last attack, and not an earlier conjecture's or what was asked for.
+  claim last attack.run returned coverage and coverage == result.coverage
+
   // A second probe would move the robot behind the first one's back, and off its bill.
   claim Probe.attach.calls.size == 1
 
