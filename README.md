@@ -53,6 +53,7 @@ investigation finishes. **They stop short of the printed text, which is only tes
   missing only if there's none.
 - If the checks reached a depth, every sequence of up to one more write than that was tried after
   each route. The number of walks that's reported is the number that ran to their full length.
+- All the walks and the whole depth that were asked for are done, unless the budget is spent.
 - An experiment whose answer was ever observed sends nothing. Any other costs at most one reset and
   its own writes, and adds to the bill exactly the resets and pokes that it sends.
 - What the simulated robot shows depends only on its wiring and the writes since its reset.
@@ -83,6 +84,5 @@ a robot or its manual, since that code can use no clock, file or outside source 
   the checks reached" agree with the robot. For 600 and 10,000 states, the dance and samples of the
   routes and transitions are replayed on the built program.
 - An investigation finishes, never trips those two checks, and stops testing at the budget.
-- The checks go as deep as was asked if the budget allows.
 - A generated robot has the states and secret that were asked for, and `--replay` shows it truly.
 - 600 states take no more than seconds.

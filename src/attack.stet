@@ -22,6 +22,10 @@ pub data Effort { walks: Size, depth: Size, budget: Budget }
 // has more than that many states besides the conjecture's.
 pub data Coverage { walks: Size, depth: Size? }
 
+pub spec fn is_all_that_was_asked(coverage: Coverage, effort: Effort) -> Bool {
+  coverage.walks == effort.walks and coverage.depth == effort.depth
+}
+
 // An observation that the conjecture gets wrong.
 pub data Counterexample { entry: Entry }
 
@@ -99,11 +103,17 @@ pub fn run(edit lab: Lab, edit rng: random.Rng, machine: Machine, effort: Effort
       and is_exact_up_to(lab, machine, machine.state_count() + depth)
   }
 
+  // Only the budget stops it short of what was asked for.
+  claim if succeeds {
+    is_all_that_was_asked(result, effort) or lab.bill().pokes >= effort.budget
+  }
+
   bases = rehearse(edit lab, machine)
   spec rehearsed = lab
   var coverage = Coverage { walks: 0, depth: none }
   while coverage.walks < effort.walks and not is_spent(lab, effort.budget) {
     invariant lab.grew_from(rehearsed) and coverage.depth is none
+    invariant coverage.walks <= effort.walks
 
     walk(edit lab, edit rng, machine, bases[rng.below(bases.size)])
     coverage.walks += 1
@@ -121,6 +131,7 @@ pub fn run(edit lab: Lab, edit rng: random.Rng, machine: Machine, effort: Effort
   {
     for depth in 0..=effort.depth {
       invariant lab.grew_from(identified)
+      invariant coverage.walks == effort.walks or lab.bill().pokes >= effort.budget
 
       // A depth counts only once all the shorter detours have been tried too.
       invariant sweep.has_covered(lab, bases, depth)
@@ -189,6 +200,8 @@ fn Sweep.try_all(self, edit lab: Lab, bases: [Spot], length: Int) {
     every base in bases { @has_swept(lab, (old lab).writes(base.entry), length) }
   }
 
+  claim if fails BudgetSpent(_) { lab.bill().pokes >= @budget }
+
   for base in bases { @try_detours(edit lab, base, length) }
 }
 
@@ -198,6 +211,7 @@ fn Sweep.try_detours(self, edit lab: Lab, from: Spot, length: Int) {
   proved require length >= 0 and from.is_in(lab, @machine)
   claim lab.grew_from(old lab)
   claim if succeeds { @has_swept(lab, sent, length) }
+  claim if fails BudgetSpent(_) { lab.bill().pokes >= @budget }
 
   if length == 0 { return @identify(edit lab, from) }
 

@@ -79,6 +79,10 @@ pub fn investigate(command_count: CommandCount, effort: Effort) -> Findings uses
   // The coverage is that of the last attack, and not an earlier conjecture's or what was asked for.
   claim last attack.run returned coverage and coverage == result.coverage
 
+  // The manual blames the budget for any check that's missing.
+  claim attack.is_all_that_was_asked(result.coverage, effort)
+    or result.lab.bill().pokes >= effort.budget
+
   // A second probe would move the robot behind the first one's back, and off its bill.
   claim Probe.attach.calls.size == 1
 
@@ -111,6 +115,10 @@ fn examine(edit lab: Lab, edit rng: random.Rng, machine: Machine, effort: Effort
   claim if succeeds and result.depth is some(depth) {
     attack.are_detours_seen(lab, machine, machine.routes(), depth + 1)
       and attack.is_exact_up_to(lab, machine, machine.state_count() + depth)
+  }
+
+  claim if succeeds {
+    attack.is_all_that_was_asked(result, effort) or lab.bill().pokes >= effort.budget
   }
 
   // The table only has some of the observations, and a counterexample among the rest is free.

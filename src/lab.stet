@@ -44,6 +44,7 @@ pub spec fn Lab.has_seen(self, writes: [Command]) -> Bool {
 
 pub spec fn Lab.grew_from(self, earlier: Lab) -> Bool {
   earlier.probe.sightings.is_prefix_of(@probe.sightings)
+    and earlier.probe.bill.pokes <= @probe.bill.pokes
 }
 
 // What was once seen stays seen.
