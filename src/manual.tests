@@ -108,6 +108,38 @@ test "the manual is true to the robot, even when the checks were too weak to lea
   }
 }
 
+// Returns the number that follows some words, if the manual has them.
+fn number_after(manual: Str, words: Str) -> Int? {
+  rest = try manual.cut_text(words).1
+  number(rest.cut(' ').0.replace(",", ""))
+}
+
+// The findings' coverage is proved, so this is what ties the printed promises to the robot.
+test "each number in the checks is the one that was found" (
+  sketch: Sketch,
+  walks: Few,
+  depth: Few,
+  budget: u16,
+) {
+  wiring = sketch.machine()
+  effort = Effort { walks, depth, budget }
+  findings = with Bus = Robot.new(wiring) { detective.investigate(wiring.command_count, effort) }
+  manual = write(findings, effort, "detective")
+  state_count = table_under(manual, "STATES").size - 1
+  reached = findings.coverage.depth
+  expect number_after(manual, "The detective found ") == state_count
+  expect number_after(manual, "The tables predicted ") == findings.coverage.walks
+  expect number_after(manual, "(register writes), for ") == findings.conjectures.size
+  expect number_after(manual, "every sequence of up to ") == reached.map(hidden => hidden + 1)
+  expect number_after(manual, "exact if the robot has at most ")
+    == reached.map(hidden => state_count + hidden)
+  expect manual.contains("No systematic test was finished") == (reached is none)
+  expect number_after(manual, "The budget of ") == if reached == depth { none } else { Int(budget) }
+  if findings.machine.dance() is none {
+    expect number_after(manual, "Nothing up to ") == (reached else 0) + 1
+  }
+}
+
 test "a generated robot's dance is shown write by write" {
   wiring = robot.generate(robot.Model { seed: each(1, 2, 3), states: 12, commands: 5, secret: 3 })
   manual = manual_for(wiring, Effort { walks: 0, depth: 2, budget: 1_000_000 })
