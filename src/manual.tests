@@ -150,6 +150,26 @@ test "a generated robot's dance is shown write by write" {
     == walkthrough_for(wiring, table_under(manual, "TRANSITIONS"), sequence)
 }
 
+// Whether some transition really leads to the end of another route than the one that it names.
+fn mixes_up_states(manual: Str, wiring: Machine) -> Bool {
+  moves = table_under(manual, "TRANSITIONS")
+  routes = table_under(manual, "STATES")[1..].map(row => writes_among(row))
+  ends = routes.map(route => wiring.run(0, route))
+  routes.any(route => writes_among(moves[0]).any(command => {
+    ends.find(wiring.run(0, route + [command])) is some(state)
+      and state != printed_state(moves, route + [command])
+  }))
+}
+
+const warning = "a transition may name the wrong state"
+
+test "it warns of a transition that the budget left unconfirmed" {
+  wiring = robot.generate(robot.Model { seed: 242, states: 22, commands: 2, secret: 1 })
+  manual = manual_for(wiring, Effort { walks: 3, depth: 0, budget: 135 })
+  expect mixes_up_states(manual, wiring)
+  expect manual.contains(warning)
+}
+
 // Its states all read differently, and its dance is ARMS=0 WHEELS=0 EYES=1.
 fn small_robot() -> Machine {
   looks: [[registers.Value; 5]; 4] = [
