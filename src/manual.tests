@@ -1,4 +1,5 @@
 // These tests read the printed manual as its user would, and try what it says on the robot.
+import random
 import ./registers { Bus }
 import ./robot { Robot }
 import ./samples { Sketch, combination_lock }
@@ -168,6 +169,23 @@ test "it warns of a transition that the budget left unconfirmed" {
   manual = manual_for(wiring, Effort { walks: 3, depth: 0, budget: 135 })
   expect mixes_up_states(manual, wiring)
   expect manual.contains(warning)
+}
+
+test "whatever the effort, the transitions keep the listed states straight or the manual warns" {
+  var rng = random.new(1), mixed_up = 0, unwarned = 0
+  for seed in 0..u64(600) {
+    states = rng.between(20, 60)
+    wiring = robot.generate(robot.Model { seed, states, commands: 2, secret: rng.below(4) })
+    effort = Effort { walks: rng.below(10), depth: rng.below(2), budget: rng.below(4000) }
+    manual = manual_for(wiring, effort)
+    is_mixed_up = mixes_up_states(manual, wiring)
+    expect manual.contains(warning) or not is_mixed_up
+    if is_mixed_up { mixed_up += 1 }
+    if not manual.contains(warning) { unwarned += 1 }
+  }
+
+  // The test would be empty if nothing went wrong, or if the manual always warned.
+  expect mixed_up > 10 and unwarned > 100
 }
 
 // Its states all read differently, and its dance is ARMS=0 WHEELS=0 EYES=1.
