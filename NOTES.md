@@ -26,6 +26,7 @@
 - The budget stops only walks and systematic tests, and one that has begun is finished. Filling the
   table, replaying the manual's routes and telling their states apart always go on, so the bill can
   be far above the budget.
-- The manual counts a depth only if all of its tests were run against the final machine.
+- The manual counts a depth only if all of its tests were run against the final machine. With
+  no depth at all, it warns that a transition may name the wrong state.
 - Finding no dance isn't an error, and exits with 0. A wrong option, or a write in `--replay` that
   the robot doesn't accept, exits with 2. Output that can't be written exits with 1.

@@ -107,7 +107,11 @@ fn checks(findings: Findings, effort: Effort) -> Text {
 
       """)
   } else {
-    text.add("- No systematic test was finished, so other sequences may surprise you.\n")
+    text.add("""
+      - No systematic test was finished, so a transition may name the wrong state, though it will
+        be one that reads the same, and other sequences may surprise you.
+
+      """)
   }
 
   if coverage.depth != effort.depth {

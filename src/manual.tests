@@ -173,7 +173,7 @@ test "it warns of a transition that the budget left unconfirmed" {
 
 test "whatever the effort, the transitions keep the listed states straight or the manual warns" {
   var rng = random.new(1), mixed_up = 0, unwarned = 0
-  for seed in 0..u64(600) {
+  for seed in 0..u64(1500) {
     states = rng.between(20, 60)
     wiring = robot.generate(robot.Model { seed, states, commands: 2, secret: rng.below(4) })
     effort = Effort { walks: rng.below(10), depth: rng.below(2), budget: rng.below(4000) }
