@@ -29,4 +29,5 @@
 - The manual counts a depth only if all of its tests were run against the final machine. With
   no depth at all, it warns that a transition may name the wrong state.
 - Finding no dance isn't an error, and exits with 0. A wrong option, or a write in `--replay` that
-  the robot doesn't accept, exits with 2. Output that can't be written exits with 1.
+  the robot doesn't accept, exits with 2. A manual or a replay that can't be written exits with 1,
+  but a closed pipe, as after `| head`, ends the program quietly with 141.
