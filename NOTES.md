@@ -3,6 +3,16 @@
 ## Open questions
 - The spec doesn't say what the detective knows beforehand. We assume that it knows the register
   map, which writes the robot accepts and which bit means "dancing", and nothing about the states.
+  Trying all 16 writes on every robot would need no list of them, at about 2.3 times the bill for
+  a robot with 12.
+- Should `--budget` be a hard limit? Today it stops only walks and systematic tests, because rule 1
+  makes the detective explain whatever it has seen. `--states 10000 --commands 16 --budget 100000`
+  spends 12.8 million pokes. A hard limit would have to give up with no manual.
+- Should the walks be able to use up the whole budget? They go first, so with millions of them no
+  systematic test is run, which the manual admits. They could be held to a share of it.
+- Should all of a robot's `--states` behave differently? With 2 commands about one in ten has a
+  twin, so the manual lists fewer, and its promise for a robot of "at most N states" seems not to
+  apply. The generator could rewire them, but seeds would then give other robots.
 
 ## Rules that must always hold
 1. The learned machine reproduces every observation that was ever made.

@@ -36,7 +36,8 @@ the table. Answers are remembered (src/lab.stet), and testing stops after `--bud
 
 Each level of depth multiplies the cost by the number of commands. A robot with 500 states and 12
 commands takes about a million resets, 0.2 s and 80 MB. The whole default budget takes a few seconds
-and about 1 GB, and the largest budget about ten times that.
+and about 1 GB, or up to 15 s and 1.5 GB if it all goes on walks. The largest budget takes about ten
+times that.
 
 ## What's proved, checked and tested
 An observation is what the five registers read after a reset and some writes. The proofs follow
@@ -83,6 +84,7 @@ a robot or its manual, since that code can use no clock, file or outside source 
 - The printed tables, the dance's walkthrough and its command, the bill, and the numbers in "How far
   the checks reached" agree with the robot. For 600 and 10,000 states, the dance and samples of the
   routes and transitions are replayed on the built program.
+- No transition names one listed state and leads to another, unless the manual warns that it may.
 - An investigation finishes, never trips those two checks, and stops testing at the budget.
 - A generated robot has the states and secret that were asked for, and `--replay` shows it truly.
 - 600 states take no more than seconds.
