@@ -188,10 +188,11 @@ proof fn Sweep.shows_passing(self, lab: Lab, robot: Machine, sent: [Command]) {
     // Both predict that sighting, and get to it by way of their state after `sent`.
     prove lab.has_seen(sent + rest)
     robot.carries_on(sent, rest)
-    @machine.carries_on(sent, rest)
+    @machine.carries_on(sent, rest)  // The same goes for the conjecture.
   }
 }
 
+// Any two fingerprints share a sequence that tells their states apart, and it was tried after both.
 proof fn Sweep.tells_apart(self, lab: Lab, bases: [Spot], routes: [Route]) {
   require are_ends_of(bases, routes, lab, @machine) and @has_covered(lab, bases, 0)
   require @is_sound(routes)
@@ -219,7 +220,7 @@ proof fn Sweep.shows_difference(self, lab: Lab, a: [Command], b: [Command]) {
       and @machine.reading_from(@machine.state_after(b), rest) == @machine.reading_after(b + rest)
   } by {
     @machine.carries_on(a, rest)
-    @machine.carries_on(b, rest)
+    @machine.carries_on(b, rest)  // The same goes for the other route.
   }
 }
 
