@@ -1,18 +1,7 @@
 # Notes
 
 ## Open questions
-- The spec doesn't say what the detective knows beforehand. We assume that it knows the register
-  map, which writes the robot accepts and which bit means "dancing", and nothing about the states.
-  Trying all 16 writes on every robot would need no list of them, at about 2.3 times the bill for
-  a robot with 12.
-- Should `--budget` be a hard limit? Today it stops only walks and systematic tests, because rule 1
-  makes the detective explain whatever it has seen. `--states 10000 --commands 16 --budget 100000`
-  spends 12.8 million pokes. A hard limit would have to give up with no manual.
-- Should the walks be able to use up the whole budget? They go first, so with millions of them no
-  systematic test is run, which the manual admits. They could be held to a share of it.
-- Should all of a robot's `--states` behave differently? With 2 commands about one in ten has a
-  twin, so the manual lists fewer, and its promise for a robot of "at most N states" seems not to
-  apply. The generator could rewire them, but seeds would then give other robots.
+None.
 
 ## Rules that must always hold
 1. The learned machine reproduces every observation that was ever made.
@@ -21,9 +10,16 @@
    manual says so.
 4. The manual never claims more checking than was done. If it says that it's exact for a robot of up
    to so many states, it is.
-5. The detective learns only by resetting the robot, writing its registers and reading them back.
+5. The detective learns only by resetting the robot, writing its registers and reading them back. It's
+   told only the register map, the writes that the robot takes and which bit means "dancing", and it
+   tries no other writes.
 6. I never pay for an answer that the detective already has, and the bill is what the robot received.
-7. The same options give the same robot and the same manual.
+7. The same options, with the same robot file if there is one, give the same robot and manual.
+8. A saved robot, read back, answers every sequence just as the manual's tables say.
+9. Two files whose robots take the same writes and behave alike give the same manual, apart from the
+   file's name. State names, order, twins and unreachable states never show.
+10. Every promise that the manual makes about a generated robot holds for a robot from a file.
+11. `--save` replaces a file whole or leaves it untouched, and never replaces the robot's own file.
 
 ## Other rules
 - Reading a register is free, so the bill has only resets and pokes. All five registers are read
@@ -32,12 +28,22 @@
   With `--secret 0` the robot never dances.
 - Two of a robot's states may happen to behave the same, most often when it has few commands. No
   experiment can tell them apart, so the manual lists them as one.
-- The next write ends the dance.
+- The next write ends a generated robot's dance. In a file, any state may dance, and a dance may
+  outlast a write. A robot that dances at reset has a dance of 0 writes.
+- Writes rank by value and then register, whatever their order in a file. That settles which of two
+  equally short routes is listed.
 - The budget stops only walks and systematic tests, and one that has begun is finished. Filling the
   table, replaying the manual's routes and telling their states apart always go on, so the bill can
-  be far above the budget.
+  be far above the budget. The walks go first, and may use all of it.
 - The manual counts a depth only if all of its tests were run against the final machine. With
   no depth at all, it warns that a transition may name the wrong state.
 - Finding no dance isn't an error, and exits with 0. A wrong option, or a write in `--replay` that
   the robot doesn't accept, exits with 2. A manual or a replay that can't be written exits with 1,
   but a closed pipe, as after `| head`, ends the program quietly with 141.
+- A robot file that can't be read exits with 1. A malformed one exits with 2, and says
+  `detective: FILE:LINE: ` and what's wrong there. Neither prints anything on standard output.
+- `--robot` with `--seed`, `--states`, `--commands` or `--secret` exits with 2, even at their default
+  values. So does `--save` with `--replay`, or naming the robot's own file by any path or link.
+- If saving fails, the manual is still printed, with an error that names the file, and exit 1.
+- The manual's commands run as printed in a shell. The file's name is in single quotes if it has
+  anything but ASCII letters, digits and `./_-`.
