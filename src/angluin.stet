@@ -31,7 +31,7 @@ pub fn Table.conjecture(edit self, edit lab: Lab) -> Machine {
     state_with[row.cells] = u32(state)
   }
 
-  command_count = lab.command_count
+  command_count = lab.probe.commands.count
   var targets = List<State>()
   while targets.size < @states.size * command_count {
     at = targets.size
@@ -47,7 +47,7 @@ pub fn Table.conjecture(edit self, edit lab: Lab) -> Machine {
     targets.push(target)
   }
 
-  Machine.new(command_count, @states.map(row => row.cells[0]), targets)
+  Machine.new(lab.probe.commands, @states.map(row => row.cells[0]), targets)
 }
 
 // Adds a column that gives the next conjecture at least one more state than `machine`, which has

@@ -1,4 +1,4 @@
-import ./registers { Bus }
+import ./registers { Bus, CommandSet }
 import ./robot { Robot }
 import ./samples { Sketch, combination_lock, difference }
 
@@ -7,7 +7,7 @@ test "with a teacher who knows the wiring, each counterexample adds a state unti
 ) {
   wiring = sketch.machine()
   with Bus = Robot.new(wiring) {
-    var lab = Lab.open(wiring.command_count)
+    var lab = Lab.open(wiring.commands)
     var observations = Table.new(lab)
     var machine = observations.conjecture(edit lab)
     while difference(machine, wiring) is some(sequence) {
@@ -22,7 +22,7 @@ test "with a teacher who knows the wiring, each counterexample adds a state unti
 
 test "a roundabout counterexample is cut down to the part that matters"
     with Bus = Robot.new(combination_lock(3)) {
-  var lab = Lab.open(2)
+  var lab = Lab.open(CommandSet.first(2))
   var observations = Table.new(lab)
   first = observations.conjecture(edit lab)
   expect first.state_count() == 1

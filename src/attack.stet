@@ -68,7 +68,7 @@ pub spec fn are_told_apart(lab: Lab, machine: Machine, routes: [Route]) -> Bool 
 pub spec fn are_detours_seen(lab: Lab, machine: Machine, routes: [Route], length: Int) -> Bool {
   every route in routes {
     every detour: List<Command> {
-      if detour.size <= length and detour.all(command => command < machine.command_count) {
+      if detour.size <= length and detour.all(command => command < machine.commands.count) {
         lab.has_seen(route.sequence + detour)
       }
     }
@@ -79,7 +79,7 @@ pub spec fn are_detours_seen(lab: Lab, machine: Machine, routes: [Route], length
 // just like the machine.
 pub spec fn is_exact_up_to(lab: Lab, machine: Machine, most_states: Int) -> Bool {
   every robot: Machine {
-    if robot.command_count == machine.command_count and robot.state_count() <= most_states {
+    if robot.commands.count == machine.commands.count and robot.state_count() <= most_states {
       if lab.agrees_with(robot) and lab.agrees_with(machine) { behave_alike(robot, machine) }
     }
   }
@@ -91,7 +91,7 @@ pub fn run(edit lab: Lab, edit rng: random.Rng, machine: Machine, effort: Effort
   spec routes = machine.routes()
   claim if succeeds { routes.size == machine.state_count() }
   claim if succeeds {
-    every route in routes { is_rehearsed(lab, route.sequence, machine.command_count) }
+    every route in routes { is_rehearsed(lab, route.sequence, machine.commands.count) }
   }
 
   claim if succeeds { are_told_apart(lab, machine, routes) }
@@ -165,7 +165,7 @@ fn walk(edit lab: Lab, edit rng: random.Rng, machine: Machine, from: Spot) {
     invariant lab.has(spot.entry) and sent.is_prefix_of(lab.writes(spot.entry))
     invariant lab.writes(spot.entry).size == sent.size + done
 
-    spot = step(edit lab, machine, spot, u8(rng.below(machine.command_count)))
+    spot = step(edit lab, machine, spot, u8(rng.below(machine.commands.count)))
   }
 }
 
@@ -215,7 +215,7 @@ fn Sweep.try_detours(self, edit lab: Lab, from: Spot, length: Int) {
 
   if length == 0 { return @identify(edit lab, from) }
 
-  for number in 0..@machine.command_count {
+  for number in 0..@machine.commands.count {
     invariant lab.grew_from(old lab)
     invariant every command: Command {
       if command < number { @has_swept(lab, sent + [command], length - 1) }
@@ -230,7 +230,7 @@ fn Sweep.try_detours(self, edit lab: Lab, from: Spot, length: Int) {
 // Returns where the routes end.
 fn rehearse(edit lab: Lab, machine: Machine) -> List<Spot> {
   claim if succeeds {
-    every route in machine.routes() { is_rehearsed(lab, route.sequence, machine.command_count) }
+    every route in machine.routes() { is_rehearsed(lab, route.sequence, machine.commands.count) }
   }
 
   claim if succeeds { are_ends_of(result, machine.routes(), lab, machine) }
@@ -244,12 +244,12 @@ fn rehearse(edit lab: Lab, machine: Machine) -> List<Spot> {
   var bases = List<Spot>()
   for done, route in routes {
     invariant every at in 0..done {
-      is_rehearsed(lab, routes[at].sequence, machine.command_count)
+      is_rehearsed(lab, routes[at].sequence, machine.commands.count)
     }
 
     base = follow(edit lab, machine, Spot { entry: notebook.start, state: 0 }, route.sequence)
     spec earlier = lab
-    for command in 0..machine.command_count {
+    for command in 0..machine.commands.count {
       invariant lab.grew_from(earlier)
       invariant is_rehearsed(lab, route.sequence, command)
 

@@ -7,7 +7,7 @@ import ./lab { Lab }
 import ./machine { Machine, Route }
 import ./notebook
 import ./probe { Probe }
-import ./registers { Bus, Command, CommandCount }
+import ./registers { Bus, Command, CommandSet }
 
 // The walks don't use the robot's seed, which would be a clue to its wiring.
 const walk_seed = 221
@@ -31,7 +31,7 @@ pub spec fn is_confirmed(lab: Lab, machine: Machine, writes: [Command]) -> Bool 
 pub spec fn are_confirmed(lab: Lab, machine: Machine, routes: [Route]) -> Bool {
   every route in routes {
     is_confirmed(lab, machine, route.sequence) and every command: Command {
-      if command < machine.command_count { is_confirmed(lab, machine, route.sequence + [command]) }
+      if command < machine.commands.count { is_confirmed(lab, machine, route.sequence + [command]) }
     }
   }
 }
@@ -50,12 +50,12 @@ pub spec fn is_best_dance(lab: Lab, machine: Machine, dance: Route?) -> Bool {
 }
 
 // Learns the robot that's on the bus.
-pub fn investigate(command_count: CommandCount, effort: Effort) -> Findings uses Bus {
+pub fn investigate(commands: CommandSet, effort: Effort) -> Findings uses Bus {
   claim notebook.reproduces(result.machine, result.lab.notebook.observations)
   claim result.lab.agrees_with(result.machine)
 
   // The claims below would say less of a machine that left out a command or a state's route.
-  claim result.machine.command_count == command_count
+  claim result.machine.commands == commands
   claim result.machine.routes().size == result.machine.state_count()
 
   claim are_confirmed(result.lab, result.machine, result.machine.routes())
@@ -70,7 +70,7 @@ pub fn investigate(command_count: CommandCount, effort: Effort) -> Findings uses
   claim every robot: Machine {
     if result.coverage.depth is some(depth)
         and robot.state_count() <= result.machine.state_count() + depth
-        and robot.command_count == command_count
+        and robot.commands == commands
         and result.lab.agrees_with(robot) {
       exactness.behave_alike(robot, result.machine)
     }
@@ -86,7 +86,7 @@ pub fn investigate(command_count: CommandCount, effort: Effort) -> Findings uses
   // A second probe would move the robot behind the first one's back, and off its bill.
   claim Probe.attach.calls.size == 1
 
-  var lab = Lab.open(command_count), rng = random.new(walk_seed), conjectures = List<Size>()
+  var lab = Lab.open(commands), rng = random.new(walk_seed), conjectures = List<Size>()
   var observations = Table.new(lab)
   loop {
     machine = observations.conjecture(edit lab)

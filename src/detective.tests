@@ -11,7 +11,7 @@ fn effort(walks: Size = 0, depth: Size = 0, budget: attack.Budget = 1_000_000) -
 }
 
 fn findings_for(wiring: Machine, allowed: Effort) -> Findings {
-  with Bus = Robot.new(wiring) { investigate(wiring.command_count, allowed) }
+  with Bus = Robot.new(wiring) { investigate(wiring.commands, allowed) }
 }
 
 // So little effort leaves many of these machines wrong, and the rules have to hold for those too.
@@ -24,7 +24,7 @@ test "the machine reproduces all that the robot showed, and nothing was paid for
   wiring = sketch.machine()
   var spy = Spy { wiring }
   findings = with Bus = edit spy {
-    investigate(wiring.command_count, Effort { walks, depth, budget })
+    investigate(wiring.commands, Effort { walks, depth, budget })
   }
 
   machine = findings.machine
@@ -51,7 +51,11 @@ test "a robot with no secret is learned by walks" {
 // Returns a machine with two commands and two readings, one of them rare, so its states hide well.
 fn sly_machine(edit rng: random.Rng, states: Int) -> Machine {
   readings = List.filled_by(states, _ => eyes(u8(Int(rng.below(4) == 0))))
-  Machine.new(2, readings, List.filled_by(2 * states, _ => u32(rng.below(states))))
+  Machine.new(
+    CommandSet.first(2),
+    readings,
+    List.filled_by(2 * states, _ => u32(rng.below(states))),
+  )
 }
 
 test "a machine is exact whenever the robot is as small as the coverage says" {
@@ -88,7 +92,7 @@ test "every detour and fingerprint that the coverage speaks of was sent to the r
   wiring = sketch.machine()
   var spy = Spy { wiring }
   findings = with Bus = edit spy {
-    investigate(wiring.command_count, effort(depth: depth, budget: budget))
+    investigate(wiring.commands, effort(depth: depth, budget: budget))
   }
 
   reached = findings.coverage.depth else return
@@ -96,7 +100,7 @@ test "every detour and fingerprint that the coverage speaks of was sent to the r
   observed = Set.of(spy.observed)
   prints = fingerprints.of_states(machine)
   for route in machine.routes() {
-    for detour in all_sequences(machine.command_count, reached + 1) {
+    for detour in all_sequences(machine.commands.count, reached + 1) {
       sequence = route.sequence + detour
       expect observed.has(sequence)
       for experiment in prints[machine.run(0, sequence)] {

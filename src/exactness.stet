@@ -33,14 +33,14 @@ pub spec fn Trial.acts_as(self, real: State, state: State, depth: Int) -> Bool {
 
   @passes(real, state)
     and (depth <= 0 or every command: Command {
-      if command < @conjecture.command_count {
+      if command < @conjecture.commands.count {
         @acts_as(@robot.target(real, command), @conjecture.target(state, command), depth - 1)
       }
     })
 }
 
 pub spec fn Trial.is_fair(self) -> Bool {
-  @robot.command_count == @conjecture.command_count and are_harmonized(@conjecture, @fingerprints)
+  @robot.commands.count == @conjecture.commands.count and are_harmonized(@conjecture, @fingerprints)
 }
 
 // `ends` has a state of the robot and one of the conjecture for each route.
@@ -152,7 +152,7 @@ proof fn Trial.keeps_acting(self, sequence: [Command], depth: Int) {
 
   if sequence.last() is some(last) {
     @keeps_acting(sequence[..sequence.size - 1], depth)
-    if last < @conjecture.command_count {
+    if last < @conjecture.commands.count {
       real = @robot.state_after(sequence)
       state = @conjecture.state_after(sequence)
       prove every other: State {

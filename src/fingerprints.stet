@@ -109,7 +109,7 @@ fn step_apart(machine: Machine, a: State, b: State) -> Command {
   var queue = Deque<(State, State, Command?)>(), seen = Set.of([(a, b)])
   queue.push_back((a, b, none))
   while queue.pop_front() is some((from_a, from_b, first)) {
-    for number in 0..machine.command_count {
+    for number in 0..machine.commands.count {
       command = u8(number)
       (to_a, to_b) = (machine.next(from_a, command), machine.next(from_b, command))
       if machine.reading(to_a) != machine.reading(to_b) { return first else command }

@@ -3,10 +3,9 @@
 import ./machine { Machine }
 import ./notebook { Entry, Notebook, Observation, sent_before }
 import ./probe { Bill, Probe, Sighting }
-import ./registers { Bus, Command, CommandCount, Reading }
+import ./registers { Bus, Command, CommandSet, Reading }
 
 pub type Lab {
-  pub readonly command_count: CommandCount,
   pub readonly notebook: Notebook,
   pub readonly probe: Probe,
   // Scratch space for `drive`, which is kept to save an allocation in each experiment.
@@ -67,10 +66,10 @@ pub proof fn Lab.saw_the_way(self, writes: [Command], length: Int) {
   if length < writes.size { @saw_the_way(writes[..writes.size - 1], length) }
 }
 
-pub fn Lab.open(command_count: CommandCount) -> Lab {
-  var probe = Probe.attach()
+pub fn Lab.open(commands: CommandSet) -> Lab {
+  var probe = Probe.attach(commands)
   after_reset = probe.look()
-  Lab { command_count, notebook: Notebook.new(after_reset), probe }
+  Lab { notebook: Notebook.new(after_reset), probe }
 }
 
 pub fn Lab.bill(self) -> Bill { @probe.bill }

@@ -1,6 +1,6 @@
 // A state machine whose states each have a reading (a Moore machine). It describes both how a robot
 // is wired and what the detective believes about one.
-import ./registers { Command, CommandCount, Reading }
+import ./registers { Command, CommandSet, Reading }
 
 part proofs/machine
 
@@ -9,20 +9,20 @@ pub type State = u32
 
 // `targets` has a row for each state, with the state that each command leads to.
 pub type Machine {
-  pub readonly command_count: CommandCount,
+  pub readonly commands: CommandSet,
   readings: List<Reading>,
   targets: List<State>,
 }
   where readings.size > 0,
-    targets.size == readings.size * command_count,
+    targets.size == readings.size * commands.count,
     every target in targets { target < readings.size }
 
 pub fn Machine.new(
-  command_count: CommandCount,
+  commands: CommandSet,
   take readings: List<Reading>,
   take targets: List<State>,
 ) -> Machine {
-  Machine { command_count, readings, targets }
+  Machine { commands, readings, targets }
 }
 
 pub fn Machine.state_count(self) -> Size { @readings.size }
@@ -30,9 +30,9 @@ pub fn Machine.state_count(self) -> Size { @readings.size }
 pub fn Machine.reading(self, state: State) -> Reading { @readings[state] }
 
 pub fn Machine.next(self, state: State, command: Command) -> State {
-  require command < @command_count
+  require command < @commands.count
 
-  @targets[Int(state) * @command_count + command]
+  @targets[Int(state) * @commands.count + command]
 }
 
 pub fn Machine.run(self, from: State, sequence: [Command]) -> State {
@@ -49,7 +49,7 @@ pub spec fn Machine.target(self, state: State, command: Command) -> State {
   claim result < @readings.size
 
   if state >= @readings.size { return 0 }
-  if command < @command_count { @targets[Int(state) * @command_count + command] } else { state }
+  if command < @commands.count { @targets[Int(state) * @commands.count + command] } else { state }
 }
 
 pub spec fn Machine.state_from(self, from: State, sequence: [Command]) -> State {
@@ -104,7 +104,7 @@ pub fn Machine.routes(self) -> List<Route> {
     invariant is_searched(self, routes, is_reached, done)
     decreases @state_count() - done
 
-    for number in 0..@command_count {
+    for number in 0..@commands.count {
       invariant done < routes.size and is_searched(self, routes, is_reached, done)
       invariant is_extended(self, routes, routes[done], number)
 

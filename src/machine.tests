@@ -9,7 +9,7 @@ test "a lock opens only for its combination" {
 test "routes and the dance are as short as trying every sequence finds" (sketch: Sketch) {
   machine = sketch.machine()
   var distances = Map<State, Int>(), dance_length: Int? = none
-  for sequence in all_sequences(machine.command_count, machine.state_count() - 1) {
+  for sequence in all_sequences(machine.commands.count, machine.state_count() - 1) {
     state = machine.run(0, sequence)
     if not distances.has(state) { distances[state] = sequence.size }
     if dance_length is none and machine.reading(state).is_dancing() { dance_length = sequence.size }

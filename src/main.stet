@@ -30,13 +30,17 @@ Options is cli.Cli { replay as "--replay WRITES" }
 // It can't use a clock, random numbers or any other port, so only the options decide the output.
 fn run(options: Options) -> Text uses nothing {
   Options { seed, states, commands, secret, walks, depth, budget, .. } = options
-  with Bus = Robot.new(robot.generate(Model { seed, states, commands, secret })) {
-    if options.replay is some(writes) { return replay.transcript(replay.parse(writes, commands)) }
+  wiring = robot.generate(Model { seed, states, commands, secret })
+  taken = wiring.commands
+  with Bus = Robot.new(wiring) {
+    if options.replay is some(writes) {
+      return replay.transcript(replay.parse(writes, taken), taken)
+    }
 
     effort = Effort { walks, depth, budget }
     robot_command =
       "detective --seed {seed} --states {states} --commands {commands} --secret {secret}"
-    manual.write(detective.investigate(commands, effort), effort, robot_command)
+    manual.write(detective.investigate(taken, effort), effort, robot_command)
   }
 }
 

@@ -4,14 +4,14 @@ import ./attack { Effort, walk_length }
 import ./detective { Findings }
 import ./machine { Machine, Route }
 import ./portrait
-import ./registers { Command, CommandCount, Register, register_of, sequence_text, value_of }
+import ./registers { CommandSet, Register }
 
 // `robot_command` is the command line that generates this robot.
 pub fn write(findings: Findings, effort: Effort, robot_command: Str) -> Text {
   machine = findings.machine
   sections: List<Text> = [
     "THE MISSING MANUAL\nfor the toy robot of `{robot_command}`\n",
-    register_map(machine.command_count),
+    register_map(machine.commands),
     states(machine),
     transitions(machine),
     checks(findings, effort),
@@ -26,14 +26,15 @@ pub fn write(findings: Findings, effort: Effort, robot_command: Str) -> Text {
   sections.join("\n")
 }
 
-fn register_map(command_count: CommandCount) -> Text {
+fn register_map(commands: CommandSet) -> Text {
   var rows: List<List<Text>> = [
     ["address", "name", "takes", "reads 0", "reads 1", "reads 2", "reads 3"],
   ]
   for register in Register.all {
-    values = commands_by_register(command_count)
-      .filter(command => register_of(command) == register)
-      .map(command => "{value_of(command)}")
+    values = commands.by_register()
+      .map(command => commands.write(command))
+      .filter(write => write.register == register)
+      .map(write => "{write.value}")
     takes = if values.is_empty() { "nothing" } else { values.join(" ") }
     var row: List<Text> = ["{Int(register)}", "{register.label}", takes]
     for meaning in register.meanings { row.push(meaning) }
@@ -52,7 +53,9 @@ fn states(machine: Machine) -> Text {
   var rows: List<List<Text>> = [["state"] + portrait.headings() + ["route from reset"]]
   for route in machine.routes().sorted_by(route => route.state) {
     rows.push(
-      ["{route.state}"] + portrait.cells(machine.reading(route.state)) + [route_text(route)]
+      ["{route.state}"]
+        + portrait.cells(machine.reading(route.state))
+        + [route_text(route, machine.commands)]
     )
   }
 
@@ -66,10 +69,8 @@ fn states(machine: Machine) -> Text {
 }
 
 fn transitions(machine: Machine) -> Text {
-  commands = commands_by_register(machine.command_count)
-  var rows: List<List<Text>> = [
-    ["state"] + commands.map(command => registers.command_text(command)),
-  ]
+  commands = machine.commands.by_register()
+  var rows: List<List<Text>> = [["state"] + commands.map(command => machine.commands.text(command))]
   for state in 0..u32(machine.state_count()) {
     rows.push(
       ["{state}"] + commands.map(command => {
@@ -138,7 +139,7 @@ fn dance(machine: Machine, route: Route, robot_command: Str) -> Text {
     state = machine.run(0, route.sequence[..at + 1])
     rows.push([
       "",
-      registers.command_text(command),
+      machine.commands.text(command),
       "state {state}",
       portrait.draw(machine.reading(state)),
     ])
@@ -151,7 +152,7 @@ fn dance(machine: Machine, route: Route, robot_command: Str) -> Text {
     {unicode.format_table(rows, []).trim_end()}  ...and it's dancing!
 
     See for yourself:
-      {robot_command} --replay '{sequence_text(route.sequence)}'
+      {robot_command} --replay '{machine.commands.sequence_text(route.sequence)}'
 
     """
 }
@@ -168,14 +169,8 @@ fn no_dance(findings: Findings) -> Text {
     """
 }
 
-fn commands_by_register(command_count: CommandCount) -> List<Command> {
-  List
-    .filled_by(command_count, number => Command(number))
-    .sorted_by(command => Int(register_of(command)))
-}
-
-fn route_text(route: Route) -> Text {
-  if route.sequence.is_empty() { "(no writes)" } else { sequence_text(route.sequence) }
+fn route_text(route: Route, commands: CommandSet) -> Text {
+  if route.sequence.is_empty() { "(no writes)" } else { commands.sequence_text(route.sequence) }
 }
 
 fn count(number: Int, noun: Str) -> Text {

@@ -1,6 +1,6 @@
 // These tests read the printed manual as its user would, and try what it says on the robot.
 import random
-import ./registers { Bus }
+import ./registers { Bus, Command }
 import ./robot { Robot }
 import ./samples { Sketch, combination_lock }
 import ./spy { Spy }
@@ -8,7 +8,7 @@ import ./spy { Spy }
 type Few = Int where 0 <= it <= 2
 
 fn manual_for(wiring: Machine, effort: Effort) -> Text {
-  findings = with Bus = Robot.new(wiring) { detective.investigate(wiring.command_count, effort) }
+  findings = with Bus = Robot.new(wiring) { detective.investigate(wiring.commands, effort) }
   write(findings, effort, "detective")
 }
 
@@ -21,8 +21,8 @@ fn table_under(manual: Str, heading: Str) -> List<List<Str>> {
 
 fn number(word: Str) -> Int { word.to_int() else panic("{word} isn't a number") }
 
-fn writes_among(words: [Str]) -> List<Command> {
-  words.filter_map(word => registers.parse_command(word, 16))
+fn writes_among(wiring: Machine, words: [Str]) -> List<Command> {
+  words.filter_map(word => wiring.commands.parse(word))
 }
 
 fn registers_after(wiring: Machine, sequence: [Command]) -> List<Int> {
@@ -31,10 +31,10 @@ fn registers_after(wiring: Machine, sequence: [Command]) -> List<Int> {
 }
 
 // The state that the printed transitions say that a sequence leads to.
-fn printed_state(moves: [List<Str>], sequence: [Command]) -> Int {
+fn printed_state(wiring: Machine, moves: [List<Str>], sequence: [Command]) -> Int {
   var state = 0
   for command in sequence {
-    column = writes_among(moves[0]).find(command) else panic("a write has no column")
+    column = writes_among(wiring, moves[0]).find(command) else panic("a write has no column")
     cell = moves[state + 1][column + 1]
     if cell != "." { state = number(cell) }
   }
@@ -43,8 +43,13 @@ fn printed_state(moves: [List<Str>], sequence: [Command]) -> Int {
 }
 
 // What the printed tables say that the registers will read.
-fn look_up(state_rows: [List<Str>], moves: [List<Str>], sequence: [Command]) -> List<Int> {
-  state_rows[printed_state(moves, sequence) + 1][1..6].map(word => number(word))
+fn look_up(
+  wiring: Machine,
+  state_rows: [List<Str>],
+  moves: [List<Str>],
+  sequence: [Command],
+) -> List<Int> {
+  state_rows[printed_state(wiring, moves, sequence) + 1][1..6].map(word => number(word))
 }
 
 // Returns the lines of the dance's walkthrough, with one space between their words.
@@ -56,10 +61,10 @@ fn walkthrough(manual: Str) -> List<Text> {
 // are of the real robot.
 fn walkthrough_for(wiring: Machine, moves: [List<Str>], sequence: [Command]) -> List<Text> {
   List.filled_by(sequence.size + 1, done => {
-    action = if done == 0 { "reset" } else { registers.command_text(sequence[done - 1]) }
+    action = if done == 0 { "reset" } else { wiring.commands.text(sequence[done - 1]) }
     picture = portrait.draw(wiring.reading(wiring.run(0, sequence[..done])))
     ending = if done == sequence.size { " ...and it's dancing!" } else { "" }
-    "{action} state {printed_state(moves, sequence[..done])} {picture}{ending}"
+    "{action} state {printed_state(wiring, moves, sequence[..done])} {picture}{ending}"
   })
 }
 
@@ -72,7 +77,7 @@ test "the manual is true to the robot, even when the checks were too weak to lea
   wiring = sketch.machine()
   effort = Effort { walks, depth, budget }
   var spy = Spy { wiring }
-  findings = with Bus = edit spy { detective.investigate(wiring.command_count, effort) }
+  findings = with Bus = edit spy { detective.investigate(wiring.commands, effort) }
   manual = write(findings, effort, "detective")
   state_rows = table_under(manual, "STATES")
   moves = table_under(manual, "TRANSITIONS")
@@ -81,18 +86,18 @@ test "the manual is true to the robot, even when the checks were too weak to lea
     "\n{count(spy.runs.size, "reset")} and {count(spy.runs.sum(run => run.size), "poke")} "
   )
   for sequence in spy.observed {
-    expect look_up(state_rows, moves, sequence) == registers_after(wiring, sequence)
+    expect look_up(wiring, state_rows, moves, sequence) == registers_after(wiring, sequence)
   }
 
   expect state_rows.size == moves.size
   for state, row in state_rows[1..] {
-    route = writes_among(row)
+    route = writes_among(wiring, row)
     expect number(row[0]) == state and number(moves[state + 1][0]) == state
-    expect printed_state(moves, route) == state
+    expect printed_state(wiring, moves, route) == state
     expect row.has("DANCING") == (row[5] == "1")
     expect row[1..6].map(word => number(word)) == registers_after(wiring, route)
-    for command in writes_among(moves[0]) {
-      expect look_up(state_rows, moves, route + [command])
+    for command in writes_among(wiring, moves[0]) {
+      expect look_up(wiring, state_rows, moves, route + [command])
         == registers_after(wiring, route + [command])
     }
   }
@@ -102,7 +107,7 @@ test "the manual is true to the robot, even when the checks were too weak to lea
   expect manual.contains("No dance turned up") == (shortest is none)
   if shortest is some(length) {
     quoted = manual.cut_text("--replay '").1 else panic("the dance has no command")
-    sequence = writes_among(quoted.cut('\'').0.words().list())
+    sequence = writes_among(wiring, quoted.cut('\'').0.words().list())
     expect sequence.size == length and registers_after(wiring, sequence)[4] == 1
     expect manual.contains("set it off takes {count(length, "write")}:")
     expect walkthrough(manual) == walkthrough_for(wiring, moves, sequence)
@@ -124,7 +129,7 @@ test "each number in the checks is the one that was found" (
 ) {
   wiring = sketch.machine()
   effort = Effort { walks, depth, budget }
-  findings = with Bus = Robot.new(wiring) { detective.investigate(wiring.command_count, effort) }
+  findings = with Bus = Robot.new(wiring) { detective.investigate(wiring.commands, effort) }
   manual = write(findings, effort, "detective")
   state_count = table_under(manual, "STATES").size - 1
   reached = findings.coverage.depth
@@ -145,7 +150,7 @@ test "a generated robot's dance is shown write by write" {
   wiring = robot.generate(robot.Model { seed: each(1, 2, 3), states: 12, commands: 5, secret: 3 })
   manual = manual_for(wiring, Effort { walks: 0, depth: 2, budget: 1_000_000 })
   route = wiring.dance() else panic("this robot has no dance")
-  sequence = writes_among(table_under(manual, "THE SECRET DANCE").map(words => words[0]))
+  sequence = writes_among(wiring, table_under(manual, "THE SECRET DANCE").map(words => words[0]))
   expect sequence.size == route.sequence.size
   expect walkthrough(manual)
     == walkthrough_for(wiring, table_under(manual, "TRANSITIONS"), sequence)
@@ -154,11 +159,11 @@ test "a generated robot's dance is shown write by write" {
 // Whether some transition really leads to the end of another route than the one that it names.
 fn mixes_up_states(manual: Str, wiring: Machine) -> Bool {
   moves = table_under(manual, "TRANSITIONS")
-  routes = table_under(manual, "STATES")[1..].map(row => writes_among(row))
+  routes = table_under(manual, "STATES")[1..].map(row => writes_among(wiring, row))
   ends = routes.map(route => wiring.run(0, route))
-  routes.any(route => writes_among(moves[0]).any(command => {
+  routes.any(route => writes_among(wiring, moves[0]).any(command => {
     ends.find(wiring.run(0, route + [command])) is some(state)
-      and state != printed_state(moves, route + [command])
+      and state != printed_state(wiring, moves, route + [command])
   }))
 }
 
@@ -197,7 +202,7 @@ fn small_robot() -> Machine {
     [3, 3, 2, 1, 1],
   ]
   Machine.new(
-    5,
+    CommandSet.first(5),
     looks.map(values => registers.Reading.of(register => values[Int(register)])),
     [0, 1, 0, 0, 0] + [0, 1, 2, 1, 1] + [2, 1, 2, 2, 3] + [0, 0, 0, 0, 0],
   )

@@ -1,6 +1,6 @@
 // The detective's end of the bus. It counts what the robot receives, and for the proofs it also
 // keeps a record of what the robot was sent and what it showed, which is never built.
-import ./registers { Bus, Command, Reading }
+import ./registers { Bus, Command, CommandSet, Reading, Write }
 
 // What the robot has received. A poke is one register write.
 pub data Bill { resets: Size = 0, pokes: Size = 0 }
@@ -10,6 +10,7 @@ pub spec data Sighting { writes: List<Command>, reading: Reading }
 
 // It's unique because a copy would go stale as soon as the other one touched the robot.
 pub unique type Probe {
+  pub readonly commands: CommandSet,
   pub readonly bill: Bill,
   pub readonly since_reset: ProofOnly<List<Command>>,
   pub readonly sightings: ProofOnly<List<Sighting>>,
@@ -24,13 +25,18 @@ pub unique type Probe {
   claim every method except [look] { Bus.read never called and @sightings == old @sightings }
 
 // Resets the robot, since nothing is known of what it was sent before.
-pub fn Probe.attach() -> Probe {
+pub fn Probe.attach(take commands: CommandSet) -> Probe {
   claim Bus.reset.calls.size == 1 and Bus.write never called and Bus.read never called
   claim result.bill == Bill { resets: 1, pokes: 0 }
   claim result.since_reset == [] and result.sightings == []
 
   Bus.reset()
-  Probe { bill: Bill { resets: 1 }, since_reset: proof_only([]), sightings: proof_only([]) }
+  Probe {
+    commands,
+    bill: Bill { resets: 1 },
+    since_reset: proof_only([]),
+    sightings: proof_only([]),
+  }
 }
 
 pub fn Probe.reset(edit self) {
@@ -44,10 +50,13 @@ pub fn Probe.reset(edit self) {
 
 pub fn Probe.poke(edit self, command: Command) {
   claim Bus.write.calls.size == 1 and Bus.reset never called
-  claim before Bus.write(register, value) { registers.command_for(register, value) == command }
+  claim before Bus.write(register, value) {
+    (old @commands).find(Write { register, value }) == command
+  }
+
   claim @since_reset == old @since_reset + [command]
 
-  registers.send(command)
+  registers.send(@commands.write(command))
   @bill.pokes += 1
   @since_reset = proof_only(@since_reset + [command])
 }

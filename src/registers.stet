@@ -23,34 +23,84 @@ pub type Value = u8 where it <= 3
 const writable_registers = 4
 pub const max_commands = 16
 
-// A command is one register write. They're numbered across the registers first, so a robot that
-// accepts the first 12 takes the values 0 to 2 in each.
+pub data Write { register: Register, value: Value }
+
+pub fn Write.text(self) -> Text { "{@register.label}={@value}" }
+
+// Writes rank by value and then by register. STATUS can't be written, so it has no rank.
+fn Write.rank(self) -> Command? {
+  if @register is :status { return none }
+  u8(Int(@value) * writable_registers + Int(@register))
+}
+
+fn write_ranked(rank: Command) -> Write {
+  Write { register: Register.all[rank % writable_registers], value: rank / writable_registers }
+}
+
+// Reads a write such as "ARMS=1", in either case.
+pub fn parse_write(text: Str) -> Write? {
+  (label, some(digit)) = text.cut('=') else return none
+  register = try Register.all.first_where(known => label.equals_no_case_ascii(known.label))
+  if register is :status { return none }
+  Write { register, value: try parse_value(digit) }
+}
+
+pub fn parse_value(text: Str) -> Value? {
+  if text.size == 1 { Value.of(try text.parse_digits(10)) } else { none }
+}
+
+// A command is a write that a robot takes, as its position in that robot's CommandSet.
 pub type Command = u8 where it < max_commands
 pub type CommandCount = Int where 2 <= it <= max_commands
 
-pub fn register_of(command: Command) -> Register { Register.all[command % writable_registers] }
-
-pub fn value_of(command: Command) -> Value { command / writable_registers }
-
-pub fn command_for(register: Register, value: Value) -> Command? {
-  if register is :status { return none }
-  u8(Int(value) * writable_registers + Int(register))
+// The writes that a robot takes, in the order of their ranks.
+pub type CommandSet {
+  pub readonly count: CommandCount,
+  writes: List<Write>,
+  // Each poke looks its command up, and a search of `writes` would slow that down.
+  command_by_rank: [Command?; max_commands],
 }
+  claim @writes.size == @count
 
-pub fn command_text(command: Command) -> Text { "{register_of(command).label}={value_of(command)}" }
+pub CommandSet is Equal
 
-pub fn sequence_text(sequence: [Command]) -> Text {
-  sequence.map(command => command_text(command)).join(" ")
-}
-
-// Reads a write such as "ARMS=1", in either case. Returns none unless a robot with this many
-// commands accepts it.
-pub fn parse_command(text: Str, command_count: CommandCount) -> Command? {
-  for number in 0..command_count {
-    if text.equals_no_case_ascii(command_text(u8(number))) { return u8(number) }
+// Returns none unless there are at least two different writes. Their order doesn't matter.
+pub fn CommandSet.of(taken: [Write]) -> CommandSet? {
+  var writes = List<Write>(), command_by_rank: [Command?; max_commands] = [none; max_commands]
+  for rank in 0..max_commands {
+    write = write_ranked(u8(rank))
+    if not taken.has(write) { continue }
+    command_by_rank[rank] = u8(writes.size)
+    writes.push(write)
   }
 
-  none
+  CommandSet { count: try CommandCount.of(writes.size), writes, command_by_rank }
+}
+
+// The writes that rank first. So 12 of them are the values 0 to 2 in each register.
+pub fn CommandSet.first(count: CommandCount) -> CommandSet {
+  CommandSet.of(List.filled_by(count, rank => write_ranked(u8(rank))))
+    else panic("each rank has a write of its own")
+}
+
+pub fn CommandSet.write(self, command: Command) -> Write { @writes[command] }
+
+// Returns none for a write that the robot doesn't take.
+pub fn CommandSet.find(self, write: Write) -> Command? { @command_by_rank[try write.rank()] }
+
+pub fn CommandSet.parse(self, text: Str) -> Command? { @find(try parse_write(text)) }
+
+pub fn CommandSet.text(self, command: Command) -> Text { @write(command).text() }
+
+pub fn CommandSet.sequence_text(self, sequence: [Command]) -> Text {
+  sequence.map(command => @text(command)).join(" ")
+}
+
+// The order in which they're listed for a person.
+pub fn CommandSet.by_register(self) -> List<Command> {
+  List
+    .filled_by(@count, number => Command(number))
+    .sorted_by(command => Int(@write(command).register))
 }
 
 // What all the registers held at one moment, with two bits for each.
@@ -68,11 +118,11 @@ pub fn Reading.value(self, register: Register) -> Value { u8((@bits >> (2 * Int(
 
 pub fn Reading.is_dancing(self) -> Bool { @value(:status) == 1 }
 
-pub fn send(command: Command) {
+pub fn send(write: Write) {
   claim Bus.write.calls.size == 1
-  claim before Bus.write(register, value) { command_for(register, value) == command }
+  claim before Bus.write(register, value) { Write { register, value } == write }
 
-  Bus.write(register_of(command), value_of(command))
+  Bus.write(write.register, write.value)
 }
 
 pub fn read_all() -> Reading {

@@ -1,29 +1,28 @@
 // Lets a person try a sequence on the robot, without the detective.
 import unicode
 import ./portrait
-import ./registers { Bus, Command, CommandCount }
+import ./registers { Bus, Command, CommandSet }
 
 pub data UnknownWrite { text: Text }
 
 // Reads writes that are separated by spaces, as the manual prints them.
-pub fn parse(text: Str, command_count: CommandCount) -> List<Command> {
+pub fn parse(text: Str, commands: CommandSet) -> List<Command> {
   var sequence = List<Command>()
   for word in text.words() {
-    sequence.push(registers.parse_command(word, command_count)
-      else fail UnknownWrite { text: word })
+    sequence.push(commands.parse(word) else fail UnknownWrite { text: word })
   }
 
   sequence
 }
 
 // Returns a table of what the registers read after a reset, and after each write.
-pub fn transcript(sequence: [Command]) -> Text {
+pub fn transcript(sequence: [Command], commands: CommandSet) -> Text {
   Bus.reset()
   var rows: List<List<Text>> = [row("after", portrait.headings())]
   rows.push(row("reset", portrait.cells(registers.read_all())))
   for command in sequence {
-    registers.send(command)
-    rows.push(row(registers.command_text(command), portrait.cells(registers.read_all())))
+    registers.send(commands.write(command))
+    rows.push(row(commands.text(command), portrait.cells(registers.read_all())))
   }
 
   unicode.format_table(rows, [])

@@ -4,7 +4,7 @@
 // one of those, a secret handshake of writes leads to the dance.
 import random
 import ./machine { Machine, State }
-import ./registers { Bus, Command, CommandCount, Reading, Register, Value, register_of, value_of }
+import ./registers { Bus, Command, CommandCount, CommandSet, Reading, Register, Value, Write }
 
 pub const max_states = 10_000
 pub type StateCount = Int where 1 <= it <= max_states
@@ -37,14 +37,14 @@ pub Robot is Bus {
 
   fn write(edit self, register: Register, value: Value) {
     claim @since_reset
-      == if registers.command_for(register, value) is some(command) {
+      == if @wiring.commands.find(Write { register, value }) is some(command) {
         old @since_reset + [command]
       } else {
         old @since_reset
       }
 
-    command = registers.command_for(register, value) else return
-    if command < @wiring.command_count { @state = @wiring.next(@state, command) }
+    command = @wiring.commands.find(Write { register, value }) else return
+    @state = @wiring.next(@state, command)
     @since_reset = proof_only(@since_reset + [command])
   }
 
@@ -58,13 +58,10 @@ pub Robot is Bus {
 
 pub fn generate(model: Model) -> Machine {
   var rng = random.new(model.seed)
-  var states = everyday_states(edit rng, model.states - model.secret, model.commands)
+  commands = CommandSet.first(model.commands)
+  var states = everyday_states(edit rng, model.states - model.secret, commands)
   if model.secret > 0 { hide_dance(edit rng, edit states, model.secret) }
-  Machine.new(
-    model.commands,
-    states.map(state => state.reading),
-    states.flat_map(state => state.targets),
-  )
+  Machine.new(commands, states.map(state => state.reading), states.flat_map(state => state.targets))
 }
 
 type Draft { reading: Reading, targets: List<State> }
@@ -74,23 +71,24 @@ fn Draft.idle(state: State, reading: Reading, commands: CommandCount) -> Draft {
   Draft { reading, targets: List.filled(commands, state) }
 }
 
-fn everyday_states(edit rng: random.Rng, count: Int, commands: CommandCount) -> List<Draft> {
+fn everyday_states(edit rng: random.Rng, count: Int, commands: CommandSet) -> List<Draft> {
   looks = List.filled_by(min(2 * count.isqrt(), max_looks), _ => random_look(edit rng))
-  var states: List<Draft> = [Draft.idle(0, Reading.of(_ => 0), commands)]
-  var unwired = List.filled_by(commands, command => (0, u8(command)))
+  var states: List<Draft> = [Draft.idle(0, Reading.of(_ => 0), commands.count)]
+  var unwired = List.filled_by(commands.count, command => (0, u8(command)))
 
   // Each new state hangs from an earlier one, so that they can all be reached.
   for state in 1..count {
     (from, command) = unwired.swap_remove(rng.below(unwired.size))
     states[from].targets[command] = u32(state)
-    look = looks[pick_obedient(edit rng, obedient(looks, command), looks.size)]
-    states.push(Draft.idle(u32(state), look, commands))
-    for next in 0..commands { unwired.push((state, u8(next))) }
+    look = looks[pick_obedient(edit rng, obedient(looks, commands.write(command)), looks.size)]
+    states.push(Draft.idle(u32(state), look, commands.count))
+    for next in 0..commands.count { unwired.push((state, u8(next))) }
   }
 
   // About half of the other writes are ignored.
   readings = states.map(state => state.reading)
-  candidates = List.filled_by(commands, command => obedient(readings, u8(command)))
+  candidates =
+    List.filled_by(commands.count, command => obedient(readings, commands.write(u8(command))))
   for (from, command) in unwired {
     if rng.below(2) == 0 { continue }
     states[from].targets[command] = u32(pick_obedient(edit rng, candidates[command], count))
@@ -103,11 +101,11 @@ fn random_look(edit rng: random.Rng) -> Reading {
   Reading.of(register => if register is :status { 0 } else { u8(rng.below(4)) })
 }
 
-// Returns the positions of the readings in which a part is doing what the command asked for.
-fn obedient(readings: [Reading], command: Command) -> List<Int> {
+// Returns the positions of the readings in which a part is doing what the write asked for.
+fn obedient(readings: [Reading], write: Write) -> List<Int> {
   List
     .filled_by(readings.size, at => at)
-    .filter(at => readings[at].value(register_of(command)) == value_of(command))
+    .filter(at => readings[at].value(write.register) == write.value)
 }
 
 // A toy mostly does as it's told, when it can.

@@ -1,6 +1,6 @@
 // Small machines for the tests of every module.
 import ./machine { Machine }
-import ./registers { Reading }
+import ./registers { CommandSet, Reading }
 
 pub fn eyes(value: u8) -> Reading {
   Reading.of(register => if register is :eyes { value } else { 0 })
@@ -13,7 +13,7 @@ pub fn dancing() -> Reading {
 // Dances once command 1 has been given `length` times in a row, and shows nothing until then.
 pub fn combination_lock(length: Int) -> Machine {
   Machine.new(
-    2,
+    CommandSet.first(2),
     List.filled(length, eyes(0)) + [dancing()],
     List.filled_by(2 * (length + 1), i => if i % 2 == 0 { 0 } else { u32(min(i / 2 + 1, length)) }),
   )
@@ -21,7 +21,16 @@ pub fn combination_lock(length: Int) -> Machine {
 
 // The plan of any machine with up to 8 states and 3 commands. There are only three readings, so
 // many states look alike, and some may be duplicates or out of reach.
-pub data Sketch { last_state: SketchState, has_three_commands: Bool, states: [SketchRow; 8] }
+pub data Sketch {
+  last_state: SketchState,
+  has_three_commands: Bool,
+  // It takes the write of this rank, and others at this distance from one another.
+  first_write: registers.Command,
+  write_gap: WriteGap,
+  states: [SketchRow; 8],
+}
+
+pub type WriteGap = Int where 1 <= it <= 7
 pub data SketchRow { look: Look, targets: [SketchState; 3] }
 pub type SketchState = u8 where it < 8
 pub type Look = plain | awake | dancing
@@ -29,8 +38,10 @@ pub type Look = plain | awake | dancing
 pub fn Sketch.machine(self) -> Machine {
   command_count = if @has_three_commands { 3 } else { 2 }
   rows = @states[..@last_state + 1]
+  all = CommandSet.first(16)
+  writes = List.filled_by(command_count, at => all.write(u8((at * @write_gap + @first_write) % 16)))
   Machine.new(
-    command_count,
+    CommandSet.of(writes) else panic("the writes aren't different"),
     rows.map(row => match row.look {
       :plain => eyes(0)
       :awake => eyes(1)
@@ -59,7 +70,7 @@ pub fn difference(a: Machine, b: Machine) -> List<registers.Command>? {
     if seen.has((in_a, in_b)) { continue }
     seen.add((in_a, in_b))
     if a.reading(in_a) != b.reading(in_b) { return sequence }
-    for number in 0..a.command_count {
+    for number in 0..a.commands.count {
       command = u8(number)
       queue.push_back((a.next(in_a, command), b.next(in_b, command), sequence + [command]))
     }
@@ -78,7 +89,7 @@ pub fn has_twins(machine: Machine) -> Bool {
     }
   }
 
-  commands = List.filled_by(machine.command_count, number => u8(number))
+  commands = List.filled_by(machine.commands.count, number => u8(number))
   for _ in 0..count {
     before = copy alike
     alike.retain(

@@ -1,6 +1,6 @@
 // A robot that keeps its own account of what was done to it, to compare with the detective's.
 import ./machine { Machine }
-import ./registers { Bus, Command, Register, Value }
+import ./registers { Bus, Command, Register, Value, Write }
 
 pub data Spy {
   wiring: Machine,
@@ -14,7 +14,8 @@ pub Spy is Bus {
   fn reset(edit self) { @runs.push([]) }
 
   fn write(edit self, register: Register, value: Value) {
-    command = registers.command_for(register, value) else panic("STATUS was written")
+    command = @wiring.commands.find(Write { register, value })
+      else panic("the robot doesn't take this write")
     @runs[@runs.size - 1].push(command)
   }
 

@@ -13,7 +13,7 @@ spec fn Sweep.has_swept(self, lab: Lab, sent: [Command], length: Int) -> Bool {
 
   if length > 0 {
     return every command: Command {
-      if command < @machine.command_count { @has_swept(lab, sent + [command], length - 1) }
+      if command < @machine.commands.count { @has_swept(lab, sent + [command], length - 1) }
     }
   }
 
@@ -52,7 +52,7 @@ spec fn Sweep.has_covered(self, lab: Lab, bases: [Spot], longest: Int) -> Bool {
 
 proof fn Sweep.saw_detour(self, lab: Lab, sent: [Command], detour: [Command]) {
   require @has_swept(lab, sent, detour.size)
-  require every command in detour { command < @machine.command_count }
+  require every command in detour { command < @machine.commands.count }
   decreases detour.size
   claim lab.has_seen(sent + detour)
 
@@ -78,7 +78,7 @@ proof fn Sweep.reaches(self, lab: Lab, bases: [Spot], routes: [Route], depth: In
   claim is_reached(lab, @machine, routes, depth)
 
   prove every robot: Machine {
-    if robot.command_count == @machine.command_count
+    if robot.commands.count == @machine.commands.count
         and robot.state_count() <= @machine.state_count() + depth
         and lab.agrees_with(robot)
         and lab.agrees_with(@machine) {
@@ -90,7 +90,7 @@ proof fn Sweep.reaches(self, lab: Lab, bases: [Spot], routes: [Route], depth: In
 
   prove every route in routes {
     every detour: List<Command> {
-      if detour.size <= depth + 1 and detour.all(command => command < @machine.command_count) {
+      if detour.size <= depth + 1 and detour.all(command => command < @machine.commands.count) {
         lab.has_seen(route.sequence + detour)
       }
     }
@@ -117,7 +117,7 @@ proof fn Sweep.pins_down(self, lab: Lab, routes: [Route], robot: Machine, depth:
     every length in 0..=depth + 1 { @has_swept(lab, route.sequence, length) }
   }
 
-  require robot.command_count == @machine.command_count
+  require robot.commands.count == @machine.commands.count
     and robot.state_count() <= routes.size + depth
   require lab.agrees_with(robot) and lab.agrees_with(@machine)
   claim behave_alike(robot, @machine)
@@ -140,7 +140,7 @@ proof fn Sweep.shows_acting(self, lab: Lab, robot: Machine, sent: [Command], dep
 
   @shows_passing(lab, robot, sent)
   prove every command: Command {
-    if depth > 0 and command < @machine.command_count {
+    if depth > 0 and command < @machine.commands.count {
       @trial_of(robot).acts_as(
         robot.state_after(sent + [command]),
         @machine.state_after(sent + [command]),

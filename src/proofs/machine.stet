@@ -27,7 +27,7 @@ spec fn is_searched(machine: Machine, routes: [Route], is_reached: [Bool], done:
       }
     }
     and every at in 0..done {
-      is_extended(machine, routes, routes[at], machine.command_count)
+      is_extended(machine, routes, routes[at], machine.commands.count)
     }
     and every route in routes {
       done == routes.size or route.sequence.size <= routes[done].sequence.size + 1
@@ -36,7 +36,7 @@ spec fn is_searched(machine: Machine, routes: [Route], is_reached: [Bool], done:
 
 proof fn closed_routes_reach(machine: Machine, routes: [Route], sequence: [Command]) {
   require reaches(routes, 0, 0)
-  require every route in routes { is_extended(machine, routes, route, machine.command_count) }
+  require every route in routes { is_extended(machine, routes, route, machine.commands.count) }
   claim reaches(routes, machine.state_after(sequence), sequence.size)
 
   if sequence.size > 0 {
