@@ -7,6 +7,9 @@ part proofs/machine
 // States are numbered from 0, which is the state after a reset.
 pub type State = u32
 
+// The most that a robot may have, whether it's generated or read from a file.
+pub const max_states = 10_000
+
 // `targets` has a row for each state, with the state that each command leads to.
 pub type Machine {
   pub readonly commands: CommandSet,

@@ -6,8 +6,7 @@ import random
 import ./machine { Machine, State }
 import ./registers { Bus, Command, CommandCount, CommandSet, Reading, Register, Value, Write }
 
-pub const max_states = 10_000
-pub type StateCount = Int where 1 <= it <= max_states
+pub type StateCount = Int where 1 <= it <= machine.max_states
 
 // `secret` is the number of writes in the handshake, or 0 for a robot that never dances. Each of
 // those writes leads to a state of its own, which counts toward `states`.

@@ -99,3 +99,12 @@ pub fn has_twins(machine: Machine) -> Bool {
 
   alike.size > count
 }
+
+pub const blink = """
+  # A blink wakes it.
+  takes EYES=1 EYES=2 ARMS=3
+  state asleep 0 0 0 0 0 EYES=1:awake
+  state awake 1 0 0 0 0 EYES=2:asleep ARMS=3:party
+  state party 3 3 3 3 1 EYES=2:asleep
+
+  """
