@@ -1,7 +1,11 @@
 // These tests run the real main on a simulated machine.
-import server/scenarios { CommandResult, run_command }
+import shlex
+import server/scenarios { CommandResult, run_command, write_file }
+import ./samples { blink }
 
-fn with_tool(scene: fn()) { scenarios.run(main, autostart: false, scene) }
+fn with_tool(scene: fn()) {
+  scenarios.run(main, autostart: false, files: [("blink.robot", blink)], scene)
+}
 
 fn refusal(message: Str) -> CommandResult {
   CommandResult { exit_code: 2, stderr: "detective: {message}\n" }
@@ -68,5 +72,118 @@ test "the manual reports the checks that the options asked for" with scenarios {
     expect manual.contains("predicted 7 random walks")
       and manual.contains("up to 2 writes was tried")
     expect run_command("{options} --budget 9").stdout.contains("The budget of 9 pokes ran out")
+  })
+}
+
+const blink_manual: [u8] = embed "golden/blink_manual.txt"
+const born_manual: [u8] = embed "golden/born_manual.txt"
+
+test "a robot from a file gets a manual with just its own writes" with scenarios {
+  with_tool(() => {
+    expect run_command("--robot blink.robot") == CommandResult { stdout: blink_manual.utf8_lossy() }
+  })
+}
+
+test "the same robot, written another way, gets the same manual" with scenarios {
+  with_tool(() => {
+    lines = [
+      "takes\tarms=3 EYES=2  eyes=1",
+      "",
+      "state z 0 0 0 0 0 EYES=2:Z eyes=1:up",
+      "  # Nothing leads to this one.",
+      "state lost_1 2 2 2 2 1 ARMS=3:z",
+      "state party-time 3 3 3 3 1 EYES=2:Z ARMS=3:party-time",
+      "state Z 0 0 0 0 0 EYES=1:up",
+      "state up 1 0 0 0 0 ARMS=3:party-time EYES=2:z",
+    ]
+    write_file("my toy.robot", lines.join("\r\n"))
+    expect run_command("--robot 'my toy.robot'") == CommandResult {
+      stdout: blink_manual.utf8_lossy().replace("blink.robot", "'my toy.robot'"),
+    }
+  })
+}
+
+test "a robot that dances at reset has a dance of 0 writes" with scenarios {
+  with_tool(() => {
+    write_file(
+      "born.robot",
+      "takes WHEELS=0 VOICE=3\nstate on 0 0 3 3 1 WHEELS=0:off\nstate off 0 0 0 0 0 VOICE=3:on\n",
+    )
+    expect run_command("--robot born.robot --walks 0 --depth 0")
+      == CommandResult { stdout: born_manual.utf8_lossy() }
+    expect run_command("--robot born.robot --replay ''").stdout.ends_with(" DANCING\n")
+  })
+}
+
+test "the command that the manual gives runs, whatever the file is called" with scenarios {
+  name = each("Bo's toy", "$HOME;*", "-x", "-it's", "é")
+  with_tool(() => {
+    write_file(name, blink)
+    manual = run_command(shlex.join(["--robot={name}", "--walks=0"])).stdout
+    arguments =
+      manual.cut_text("See for yourself:\n  detective ").1 else panic("there's no command")
+    expect run_command(arguments).stdout.ends_with(" DANCING\n")
+    expect manual.contains("`detective {arguments.cut_text(" --replay").0}`")
+  })
+}
+
+test "a replay on a robot from a file knows just its writes" with scenarios {
+  with_tool(() => {
+    expect run_command("--robot blink.robot --replay 'EYES=1 EYES=0'")
+      == refusal(`this robot doesn't accept the write "EYES=0"`)
+  })
+}
+
+test "a file that can't be read exits with 1, and a malformed one with 2" with scenarios {
+  with_tool(() => {
+    expect run_command("--robot absent.robot") == CommandResult {
+      exit_code: 1,
+      stderr: "detective: \"absent.robot\": no such file or folder\n",
+    }
+
+    write_file(
+      "bad toy.robot",
+      """
+        # One name is misspelt.
+        takes EYES=0 EYES=1
+
+        state shut 0 0 0 0 0 EYES=1:Open
+        state open 1 0 0 0 0 EYES=0:shut
+
+        """,
+    )
+    expect run_command("--robot 'bad toy.robot'")
+      == refusal("bad toy.robot:4: there's no state named 'Open'")
+  })
+}
+
+test "bytes that aren't UTF-8 are fine in a comment, and malformed elsewhere" with scenarios {
+  with_tool(() => {
+    latin: [u8] = [0xe9]
+    write_file("latin.robot", concat(["# caf", latin, "\n", blink]))
+    expect run_command("--robot latin.robot --replay EYES=1").exit_code == 0
+    write_file("latin.robot", concat([blink, "state caf", latin, " 0 0 0 0 0"]))
+    result = run_command("--robot latin.robot")
+    expect result.exit_code == 2 and result.stderr.starts_with("detective: latin.robot:6: ")
+  })
+}
+
+test "--robot refuses the generator's options, even at their defaults" with scenarios {
+  option = each("--seed 1", "--states 16", "--commands 12", "--secret 3", "--states 2")
+  with_tool(() => {
+    result = run_command("--robot blink.robot {option}")
+    expect result.exit_code == 2 and result.stdout == ""
+    expect result.stderr.contains("--robot can't be used with")
+  })
+}
+
+test "the generator's defaults are the ones that the help gives" with scenarios {
+  with_tool(() => {
+    expect run_command("--walks 0 --depth 0").stdout
+      .contains("`detective --seed 1 --states 16 --commands 12 --secret 3`")
+    help = run_command("--help").stdout.lines()
+    for (option, value) in [("--seed", 1), ("--states", 16), ("--commands", 12), ("--secret", 3)] {
+      expect help.any(line => line.contains("{option} N") and line.contains("({value} by default)"))
+    }
   })
 }

@@ -6,7 +6,7 @@ import ./machine { Machine, Route }
 import ./portrait
 import ./registers { CommandSet, Register }
 
-// `robot_command` is the command line that generates this robot.
+// `robot_command` is the command line that gives this robot.
 pub fn write(findings: Findings, effort: Effort, robot_command: Str) -> Text {
   machine = findings.machine
   sections: List<Text> = [
