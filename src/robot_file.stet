@@ -124,3 +124,22 @@ fn parse_register(line: Line, register: Register, word: Str) -> Value {
   if registers.parse_value(word) is some(value) and value <= highest { return value }
   fail line.malformed("{register.label} reads 0 to {highest}, and not '{word}'")
 }
+
+// The states are named by their numbers, and a write that changes nothing is left out.
+pub fn write(machine: Machine, comment: Str) -> Text {
+  commands = machine.commands
+  columns = commands.by_register()
+  var text = "# {comment}\ntakes {commands.sequence_text(columns)}\n"
+  for state in 0..u32(machine.state_count()) {
+    text.add("state {state}")
+    for register in Register.all { text.add(" {machine.reading(state).value(register)}") }
+    for command in columns {
+      target = machine.next(state, command)
+      if target != state { text.add(" {commands.text(command)}:{target}") }
+    }
+
+    text.add("\n")
+  }
+
+  text
+}

@@ -1,3 +1,4 @@
+import random
 import ./samples { blink }
 
 fn reading(values: [Value; 5]) -> Reading { Reading.of(register => values[Int(register)]) }
@@ -83,4 +84,33 @@ test "a file has at most 10,000 states" {
     line: 10_002,
     problem: "there are more than 10,000 states",
   }
+}
+
+test "writes are listed by register, and those that change nothing are left out" {
+  wiring = parse(
+    "takes ARMS=0 EYES=3 VOICE=1\nstate a 0 1 2 3 1 ARMS=0:b VOICE=1:a EYES=3:b\nstate b 3 2 1 0 0"
+  )
+  expect write(wiring, "Hello.").lines() == [
+    "# Hello.",
+    "takes EYES=3 ARMS=0 VOICE=1",
+    "state 0 0 1 2 3 1 EYES=3:1 ARMS=0:1",
+    "state 1 3 2 1 0 0",
+  ]
+}
+
+test "a machine with any writes and readings is read back as it was written" (seed: u64) {
+  var rng = random.new(seed)
+  var writes = List.filled_by(16, command => CommandSet.first(16).write(u8(command)))
+  rng.shuffle(edit writes)
+  commands = CommandSet.of(writes[..rng.between(2, 16)]) else panic("there are too few writes")
+  states = rng.between(1, 30)
+  wiring = Machine.new(
+    commands,
+    List.filled_by(
+      states,
+      _ => Reading.of(register => u8(rng.below(if register is :status { 2 } else { 4 }))),
+    ),
+    List.filled_by(states * commands.count, _ => u32(rng.below(states))),
+  )
+  expect parse(write(wiring, "")) == wiring
 }
