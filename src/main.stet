@@ -25,18 +25,22 @@ data Options {
   commands: CommandCount?,  // how many different writes it accepts (12 by default)
   // how many writes its secret handshake has, or 0 for no dance (3 by default)
   secret: Size?,
-  robot: cli.File?,              // don't generate a robot, but read it from this file
-  walks: Size = 1000,            // how many random walks to attack each conjecture with
-  depth: Size = 2,               // how many hidden states the systematic tests should rule out
+  robot: cli.File?,  // don't generate a robot, but read it from this file
+  walks: Size = 1000,  // how many random walks to attack each conjecture with
+  depth: Size = 2,  // how many hidden states the systematic tests should rule out
   budget: Budget = 100_000_000,  // stop testing once this many pokes are spent
-  replay: Text?,                 // don't investigate, but try these writes, as in 'EYES=1 ARMS=2'
+  replay: Text?,  // don't investigate, but try these writes, as in 'EYES=1 ARMS=2'
+  save: cli.File?,  // also save the learned machine to this file, which --robot can read
 }
   where robot is none or (seed is none and states is none and commands is none and secret is none),
     "--robot can't be used with --seed, --states, --commands or --secret",
     (secret else usual.secret) < (states else usual.states),
-    "--secret has to be less than --states, as each of its writes takes a state"
+    "--secret has to be less than --states, as each of its writes takes a state",
+    save is none or replay is none, "--save can't be used with --replay, which learns nothing"
 
-Options is cli.Cli { robot as "--robot FILE", replay as "--replay WRITES" }
+Options is cli.Cli {
+  robot as "--robot FILE", replay as "--replay WRITES", save as "--save FILE"
+}
 
 // A robot, and the command line that gives it again.
 data Subject { wiring: Machine, command: Text }
@@ -60,24 +64,66 @@ fn robot_in_file(name: Str, contents: [u8]) -> Subject uses nothing {
   }
 }
 
+// What to print, and the robot file to save if one was asked for.
+data Output { printed: Text, learned: Text? = none }
+
 // It can't use a clock, random numbers or any other port, so only the robot and the options decide
 // the output.
-fn run(subject: Subject, options: Options) -> Text uses nothing {
+fn run(subject: Subject, options: Options) -> Output uses nothing {
   commands = subject.wiring.commands
   with Bus = Robot.new(subject.wiring) {
     if options.replay is some(writes) {
-      return replay.transcript(replay.parse(writes, commands), commands)
+      return Output { printed: replay.transcript(replay.parse(writes, commands), commands) }
     }
 
     effort = Effort { walks: options.walks, depth: options.depth, budget: options.budget }
-    manual.write(detective.investigate(commands, effort), effort, subject.command)
+    findings = detective.investigate(commands, effort)
+    Output {
+      printed: manual.write(findings, effort, subject.command),
+      learned: options.save.map(_ => robot_file.write(findings.machine, manual.caveat(findings))),
+    }
   }
+}
+
+fn would_replace_robot(options: Options) -> Bool {
+  options.robot is some(source)
+    and options.save is some(target)
+    and io.is_same_file(source.path(), target.path())
+}
+
+// Returns the exit code.
+fn print(text: Str) -> u8 {
+  // The manual's commands need the very bytes of a file's name, even if they aren't UTF-8.
+  io.write_stdout(system.raw_name_bytes(text)) catch e {
+    return if e.reason is :closed {
+      141
+    } else {
+      io.report(1, "detective: the output is incomplete: {e}")
+    }
+  }
+
+  0
 }
 
 fn main() -> u8 {
   options = cli.read<Options>("detective") catch e { return cli.report(e) }
+
+  // If there's no telling whether it's the robot's own file, it isn't saved.
+  var save_error: io.Error? = none
+  is_own_file = would_replace_robot(options) catch e {
+    save_error = e
+    false
+  }
+
+  if is_own_file {
+    return io.report(2, "detective: --save names the robot's own file")
+  }
+
   subject = if options.robot is some(file) {
-    contents = io.read(file.path()) catch e { return io.report(1, "detective: {e}") }
+    contents = io.read(file.path()) catch e {
+      return io.report(1, "detective: {unquoted_line(e.unquoted())}")
+    }
+
     robot_in_file(file.text(), contents) catch e {
       return io.report(2, "detective: {unquoted_line("{file.text()}:{e.line}: {e.problem}")}")
     }
@@ -89,10 +135,16 @@ fn main() -> u8 {
     return io.report(2, "detective: this robot doesn't accept the write {e.text}")
   }
 
-  // The manual's commands need the very bytes of a file's name, even if they aren't UTF-8.
-  io.with_stdout(add => add(system.raw_name_bytes(output))) catch e {
-    return io.report(1, "detective: the output is incomplete: {e}")
+  // The file doesn't wait on the manual's reader, and its error doesn't scroll away above the
+  // manual.
+  if options.save is some(file) and output.learned is some(text) and save_error is none {
+    io.save(file.path(), text) catch e { save_error = e }
   }
 
-  0
+  code = print(output.printed)
+  if save_error is some(e) {
+    return io.report(1, "detective: the machine wasn't saved: {unquoted_line(e.unquoted())}")
+  }
+
+  code
 }

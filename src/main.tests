@@ -1,6 +1,8 @@
 // These tests run the real main on a simulated machine.
 import shlex
-import server/scenarios { CommandResult, run_command, write_file }
+import server/scenarios {
+  CommandResult, check_all_or_nothing, check_concurrent, read_file, run_command, write_file,
+}
 import ./samples { blink }
 
 fn with_tool(scene: fn()) {
@@ -77,6 +79,7 @@ test "the manual reports the checks that the options asked for" with scenarios {
 
 const blink_manual: [u8] = embed "golden/blink_manual.txt"
 const born_manual: [u8] = embed "golden/born_manual.txt"
+const lock_manual: [u8] = embed "golden/lock_manual.txt"
 
 test "a robot from a file gets a manual with just its own writes" with scenarios {
   with_tool(() => {
@@ -136,10 +139,8 @@ test "a replay on a robot from a file knows just its writes" with scenarios {
 
 test "a file that can't be read exits with 1, and a malformed one with 2" with scenarios {
   with_tool(() => {
-    expect run_command("--robot absent.robot") == CommandResult {
-      exit_code: 1,
-      stderr: "detective: \"absent.robot\": no such file or folder\n",
-    }
+    expect run_command("--robot absent.robot")
+      == CommandResult { exit_code: 1, stderr: "detective: absent.robot: no such file or folder\n" }
 
     write_file(
       "bad toy.robot",
@@ -185,5 +186,97 @@ test "the generator's defaults are the ones that the help gives" with scenarios 
     for (option, value) in [("--seed", 1), ("--states", 16), ("--commands", 12), ("--secret", 3)] {
       expect help.any(line => line.contains("{option} N") and line.contains("({value} by default)"))
     }
+  })
+}
+
+test "--save prints the usual manual, and saves a robot that can be replayed" with scenarios {
+  with_tool(() => {
+    write_file("learned.robot", "An older file. ".repeat(50))
+    expect run_command("--robot blink.robot --save learned.robot")
+      == CommandResult { stdout: blink_manual.utf8_lossy() }
+    expect read_file("learned.robot") == """
+      # Exact if the robot has at most 5 states.
+      takes EYES=1 EYES=2 ARMS=3
+      state 0 0 0 0 0 0 EYES=1:1
+      state 1 1 0 0 0 0 EYES=2:0 ARMS=3:2
+      state 2 3 3 3 3 1 EYES=2:0
+
+      """
+    replayed = run_command("--robot learned.robot --replay 'ARMS=3 EYES=1 ARMS=3 EYES=1 EYES=2'")
+    expect replayed.exit_code == 0
+      and replayed.stdout.lines() == [
+        `after   EYES  ARMS  WHEELS  VOICE  STATUS  looks`,
+        `reset   0     0     0       0      0       /[-_-]\`,
+        `ARMS=3  0     0     0       0      0       /[-_-]\`,
+        `EYES=1  1     0     0       0      0       /[o_o]\`,
+        `ARMS=3  3     3     3       3      1       ~[*o*]~ @@ DANCING`,
+        `EYES=1  3     3     3       3      1       ~[*o*]~ @@ DANCING`,
+        `EYES=2  0     0     0       0      0       /[-_-]\`,
+      ]
+  })
+}
+
+test "a saved file begins by saying how far it can be trusted" with scenarios {
+  (options, first_line) = each(
+    ("--walks 20", "# Exact if the robot has at most 18 states."),
+    ("--states 1 --secret 0 --walks 0 --depth 0", "# Exact if the robot has at most 1 state."),
+    ("--budget 0", "# No systematic test was finished, so a transition may name the wrong state."),
+  )
+  with_tool(() => {
+    expect run_command("{options} --save out") == run_command(options)
+    expect read_file("out")?.lines().first() == first_line
+  })
+}
+
+test "if saving fails, the manual is still printed" with scenarios {
+  with_tool(() => {
+    write_file(
+      "lock.robot",
+      """
+        takes ARMS=1 VOICE=2
+        state a 0 0 0 0 0 ARMS=1:b
+        state b 0 0 0 0 0 ARMS=1:a VOICE=2:c
+        state c 0 0 0 0 0 ARMS=1:a VOICE=2:d
+        state d 0 0 0 0 0 ARMS=1:e VOICE=2:a
+        state e 0 3 0 3 1 ARMS=1:a VOICE=2:a
+
+        """,
+    )
+    expect run_command("--robot lock.robot --walks 0 --save missing/learned.robot")
+      == CommandResult {
+        exit_code: 1,
+        stdout: lock_manual.utf8_lossy(),
+        stderr: "detective: the machine wasn't saved: missing/learned.robot: no such file or folder\n",
+      }
+  })
+}
+
+test "--save refuses a replay and the robot's own file" with scenarios {
+  with_tool(() => {
+    result = run_command("--save out --replay ''")
+    expect result.exit_code == 2 and result.stdout == "" and read_file("out") is none
+    expect result.stderr.contains("--save can't be used with --replay")
+    for path in ["blink.robot", "./blink.robot"] {
+      expect run_command("--robot blink.robot --save {path}")
+        == refusal("--save names the robot's own file")
+    }
+
+    expect read_file("blink.robot") == blink
+  })
+}
+
+test "whatever fails, a saved file is the old one or the new one" with scenarios {
+  with_tool(() => {
+    write_file("out", "an older file")
+    check_all_or_nothing("--robot blink.robot --walks 0 --depth 0 --save out")
+  })
+}
+
+test "a save beside another save, or beside a reader, leaves a whole file" with scenarios {
+  other =
+    each("--states 2 --secret 0 --walks 0 --depth 0 --save out", "--robot out --replay EYES=1")
+  with_tool(() => {
+    write_file("out", "takes EYES=1 ARMS=0\nstate only 2 2 2 2 0\n")
+    check_concurrent("--robot blink.robot --walks 0 --depth 0 --save out", other)
   })
 }

@@ -99,11 +99,10 @@ fn checks(findings: Findings, effort: Effort) -> Text {
 
     """
   if coverage.depth is some(depth) {
-    most_states = count(findings.machine.state_count() + depth, "state")
     text.add("""
       - After each route, every sequence of up to {count(depth + 1, "write")} was tried, and
         further writes tested which state it ended in.
-      - So this manual is exact if the robot has at most {most_states}. If it has more,
+      - So this manual is exact if the robot has at most {most_states(findings, depth)}. If it has more,
         some may be hidden too deeply for these checks, and other sequences may surprise you.
 
       """)
@@ -121,6 +120,19 @@ fn checks(findings: Findings, effort: Effort) -> Text {
   }
 
   text
+}
+
+// How far the machine can be trusted, in one line, for a reader who doesn't have the manual.
+pub fn caveat(findings: Findings) -> Text {
+  if findings.coverage.depth is some(depth) {
+    "Exact if the robot has at most {most_states(findings, depth)}."
+  } else {
+    "No systematic test was finished, so a transition may name the wrong state."
+  }
+}
+
+fn most_states(findings: Findings, depth: Size) -> Text {
+  count(findings.machine.state_count() + depth, "state")
 }
 
 fn bill(findings: Findings) -> Text {
