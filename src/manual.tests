@@ -2,7 +2,8 @@
 import random
 import ./registers { Bus, Command }
 import ./robot { Robot }
-import ./samples { Sketch, combination_lock }
+import ./robot_file
+import ./samples { Sketch, all_sequences, combination_lock }
 import ./spy { Spy }
 
 type Few = Int where 0 <= it <= 2
@@ -112,6 +113,80 @@ test "the manual is true to the robot, even when the checks were too weak to lea
     expect manual.contains("set it off takes {count(length, "write")}:")
     expect walkthrough(manual) == walkthrough_for(wiring, moves, sequence)
   }
+}
+
+test "a saved robot, read back, answers as the manual's tables say" (
+  sketch: Sketch,
+  walks: Few,
+  depth: Few,
+  budget: u16,
+) {
+  wiring = sketch.machine()
+  effort = Effort { walks, depth, budget }
+  findings = with Bus = Robot.new(wiring) { detective.investigate(wiring.commands, effort) }
+  manual = write(findings, effort, "detective")
+  file = robot_file.write(findings.machine, caveat(findings))
+  saved = robot_file.parse(file)
+  state_rows = table_under(manual, "STATES")
+  moves = table_under(manual, "TRANSITIONS")
+  expect saved.commands == wiring.commands and saved.state_count() == state_rows.size - 1
+  expect file.lines()[1] == "takes {moves[0][1..].join(" ")}"
+
+  // This tries every cell of both tables, so no other sequence can disagree.
+  for row in state_rows[1..] {
+    for next in all_sequences(wiring.commands.count, 1) {
+      sequence = writes_among(wiring, row) + next
+      expect saved.run(0, sequence) == printed_state(wiring, moves, sequence)
+      expect registers_after(saved, sequence) == look_up(wiring, state_rows, moves, sequence)
+    }
+  }
+
+  expect number_after(file, "# Exact if the robot has at most ")
+    == number_after(manual, "exact if the robot has at most ")
+  expect file.starts_with("# No systematic test") == manual.contains(warning)
+}
+
+// Returns a file for a robot that behaves like this one. Each state has a twin and a random name,
+// two states can't be reached, and all that may be in any order is shuffled.
+fn disguise(wiring: Machine, edit rng: random.Rng) -> Text {
+  commands = wiring.commands
+  count = wiring.state_count()
+  var names = List.filled_by(2 * count, at => "{if at % 2 == 0 { "s" } else { "S" }}{at / 2}")
+  rng.shuffle(edit names)
+  var lines = List<Text>()
+  for at, name in names {
+    state = u32(at % count)
+    var moves = List<Text>()
+    for command in commands.by_register() {
+      target = names[wiring.next(state, command) + count * rng.below(2)]
+      if target != name or rng.below(2) == 0 { moves.push("{commands.text(command)}:{target}") }
+    }
+
+    rng.shuffle(edit moves)
+    values = Register.all.map(register => "{wiring.reading(state).value(register)}")
+    lines.push("state {name}\t{values.join(" ")}  {moves.join(" ")}")
+  }
+
+  lines.push("state lost 3 3 3 3 1 {commands.text(0)}:{names[0]}")
+  lines.push("state alone 2 2 2 2 0")
+  rng.shuffle(edit lines[1..])
+  var taken = commands.by_register().map(command => commands.text(command).lower_ascii())
+  rng.shuffle(edit taken)
+  "takes {taken.join(" ")}\r\n{lines.join("\n")}"
+}
+
+test "files whose robots behave alike get the same manual" (
+  sketch: Sketch,
+  seed: u64,
+  walks: Few,
+  depth: Few,
+  budget: u16,
+) {
+  var rng = random.new(seed)
+  wiring = sketch.machine()
+  effort = Effort { walks, depth, budget }
+  expect manual_for(robot_file.parse(disguise(wiring, edit rng)), effort)
+    == manual_for(wiring, effort)
 }
 
 // Returns the number that follows some words, if the manual has them.

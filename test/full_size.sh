@@ -92,3 +92,15 @@ grep -q 'ran out before depth 2' manual
 check_dance
 check_routes 250
 check_transitions 250 640
+
+# The largest file that --save writes is read back, and answers as the manual says.
+"$PROGRAM" $robot --save saved | cmp - manual
+test "$(head -n 1 saved)" = '# Exact if the robot has at most 10,001 states.'
+robot="--robot saved"
+check_dance
+check_transitions 2500 64
+
+# It behaves like the robot that it was learned from, so it's learned in just the same way.
+"$PROGRAM" $robot --save again | sed 's/--robot saved/--seed 1 --states 10000 --commands 16 --secret 3/' |
+  cmp - manual
+cmp saved again
