@@ -86,6 +86,9 @@ pub fn investigate(commands: CommandSet, effort: Effort) -> Findings uses Bus {
   // A second probe would move the robot behind the first one's back, and off its bill.
   claim Probe.attach.calls.size == 1
 
+  // The probe sends only the writes that it was attached with.
+  claim before Probe.attach(taken) { taken == commands }
+
   var lab = Lab.open(commands), rng = random.new(walk_seed), conjectures = List<Size>()
   var observations = Table.new(lab)
   loop {

@@ -106,6 +106,11 @@ fn print(text: Str) -> u8 {
 }
 
 fn main() -> u8 {
+  // The only change to a file is one whole replacement, and it's not of the robot's own.
+  claim never uses files except [io.read, io.is_same_file, io.save]
+  claim io.save.calls.size <= 1
+  claim before io.save(_, _, _) { io.read never called or io.is_same_file returned false }
+
   options = cli.read<Options>("detective") catch e { return cli.report(e) }
 
   // If there's no telling whether it's the robot's own file, it isn't saved.

@@ -18,6 +18,8 @@ pub unique type Probe {
   // The bill counts exactly what the robot receives.
   claim every method { @bill.resets == old @bill.resets + Bus.reset.calls.size }
   claim every method { @bill.pokes == old @bill.pokes + Bus.write.calls.size }
+  // A poke sends one of these writes, and nothing else sends any.
+  claim every method { @commands == old @commands }
   // The record can't fall behind the robot.
   claim every method except [reset, poke] {
     Bus.reset never called and Bus.write never called and @since_reset == old @since_reset
@@ -28,6 +30,7 @@ pub unique type Probe {
 pub fn Probe.attach(take commands: CommandSet) -> Probe {
   claim Bus.reset.calls.size == 1 and Bus.write never called and Bus.read never called
   claim result.bill == Bill { resets: 1, pokes: 0 }
+  claim result.commands == old commands
   claim result.since_reset == [] and result.sightings == []
 
   Bus.reset()

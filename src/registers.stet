@@ -61,13 +61,48 @@ pub type CommandSet {
   command_by_rank: [Command?; max_commands],
 }
   claim @writes.size == @count
+  claim are_ranked(@writes) and is_index(@command_by_rank, @writes)
+
+// Whether they can all be written, and are in order by value and then register, with no repeats.
+spec fn are_ranked(writes: [Write]) -> Bool {
+  every later in 0..writes.size {
+    writes[later].register != :status and every earlier in 0..later {
+      (writes[earlier].value, Int(writes[earlier].register))
+        < (writes[later].value, Int(writes[later].register))
+    }
+  }
+}
+
+spec fn is_index(command_by_rank: [Command?; max_commands], writes: [Write]) -> Bool {
+  every command in 0..writes.size {
+    writes[command].rank() is some(rank)
+      and command_by_rank[rank] is some(found)
+      and found == command
+  }
+    and every rank in 0..max_commands {
+      if command_by_rank[rank] is some(command) {
+        command < writes.size and writes[command] == write_ranked(u8(rank))
+      }
+    }
+}
 
 pub CommandSet is Equal
 
 // Returns none unless there are at least two different writes. Their order doesn't matter.
 pub fn CommandSet.of(taken: [Write]) -> CommandSet? {
+  claim if result is some(commands) {
+    every write: Write {
+      (commands.find(write) is not none) == (taken.has(write) and write.register != :status)
+    }
+  }
+
   var writes = List<Write>(), command_by_rank: [Command?; max_commands] = [none; max_commands]
   for rank in 0..max_commands {
+    invariant writes.size <= rank and are_ranked(writes) and is_index(command_by_rank, writes)
+    invariant every at in 0..max_commands {
+      (command_by_rank[at] is not none) == (at < rank and taken.has(write_ranked(u8(at))))
+    }
+
     write = write_ranked(u8(rank))
     if not taken.has(write) { continue }
     command_by_rank[rank] = u8(writes.size)
@@ -86,7 +121,13 @@ pub fn CommandSet.first(count: CommandCount) -> CommandSet {
 pub fn CommandSet.write(self, command: Command) -> Write { @writes[command] }
 
 // Returns none for a write that the robot doesn't take.
-pub fn CommandSet.find(self, write: Write) -> Command? { @command_by_rank[try write.rank()] }
+pub fn CommandSet.find(self, write: Write) -> Command? {
+  claim every command: Command {
+    (result == command) == (command < @count and @write(command) == write)
+  }
+
+  @command_by_rank[try write.rank()]
+}
 
 pub fn CommandSet.parse(self, text: Str) -> Command? { @find(try parse_write(text)) }
 

@@ -127,6 +127,8 @@ fn parse_register(line: Line, register: Register, word: Str) -> Value {
 
 // The states are named by their numbers, and a write that changes nothing is left out.
 pub fn write(machine: Machine, comment: Str) -> Text {
+  claim parse(result) == machine
+
   commands = machine.commands
   columns = commands.by_register()
   var text = "# {comment}\ntakes {commands.sequence_text(columns)}\n"
@@ -139,6 +141,11 @@ pub fn write(machine: Machine, comment: Str) -> Text {
     }
 
     text.add("\n")
+  }
+
+  is_faithful = (parse(text) == machine) catch _ { false }
+  if not is_faithful {
+    panic("the robot file wouldn't read back as the same machine")
   }
 
   text
