@@ -46,4 +46,12 @@ None.
   values. So does `--save` with `--replay`, or naming the robot's own file by any path or link.
 - If saving fails, the manual is still printed, with an error that names the file, and exit 1.
 - The manual's commands run as printed in a shell. The file's name is in single quotes if it has
-  anything but ASCII letters, digits and `./_-`.
+  anything but ASCII letters, digits and `./_-`. A name that begins with a dash gets `./` in front,
+  or it would be taken for an option.
+- In a robot file, `takes` and `state` are in lower case, and a register's value is one digit. A
+  byte-order mark is ignored, and a comment may be in any encoding.
+- Of several mistakes in a file, the first is reported, but a write that leads to an unknown state is
+  reported only if nothing else is wrong.
+- A saved file's first line words its count as the manual does: "1 state", "10,001 states".
+- The file is saved before the manual is printed, and a failure to save is reported after it. That
+  exits with 1 even if the pipe was closed. Saving to a link replaces the file that it leads to.

@@ -1,7 +1,8 @@
 # Toy Robot Detective
-Generates a simulated toy robot, and learns its hidden state machine only by resetting it, writing
-its registers and reading them back. It then prints a manual: the states, the transitions, how far
-the checks reached, the resets and pokes (register writes) that it spent, and the secret dance.
+Generates a simulated toy robot, or reads one from a file, and learns its hidden state machine only
+by resetting it, writing its registers and reading them back. It then prints a manual: the states,
+the transitions, how far the checks reached, the resets and pokes (register writes) that it spent,
+and the secret dance.
 
     stet build -o tmp/detective
     tmp/detective
@@ -24,10 +25,33 @@ Other things to try (`--help` lists every option):
     tmp/detective --secret 5                               # a dance that the checks miss
     tmp/detective --secret 5 --depth 4                     # and deeper checks that find it
 
+## Robot files
+`--robot FILE` investigates a robot of your own, or pokes it with `--replay`. `--save FILE` prints
+the usual manual for any robot, and also saves the learned machine in the same format.
+
+    # A blink wakes it.
+    takes EYES=1 EYES=2 ARMS=3
+    state asleep 0 0 0 0 0 EYES=1:awake
+    state awake 1 0 0 0 0 EYES=2:asleep ARMS=3:party
+    state party 3 3 3 3 1 EYES=2:asleep
+
+- Words are separated by spaces or tabs, and lines may end in CRLF. Blank lines are skipped, and so
+  are those whose first word begins with `#`.
+- One `takes` line comes first, with 2 to 16 different writes, in any order and either case.
+- Then come 1 to 10,000 `state` lines, of which the first is the state after reset. Each has a unique
+  name (ASCII letters, digits, `_` and `-`, where case matters), what EYES, ARMS, WHEELS and VOICE
+  (0 to 3) and STATUS (0 or 1) read, and where its writes lead.
+- A write has to be one that's taken, appear at most once on its line and lead to a state in the
+  file. One that's left out changes nothing.
+
+A saved file names and orders its states by the manual's numbers, and lists the writes as the
+transition table does, without its dots. Its first line is a comment that says up to how many states
+it's exact, or that no systematic test was finished.
+
 ## How it works
 A robot has four registers to write (EYES, ARMS, WHEELS and VOICE) and a STATUS that says whether
-it's dancing. Many of its states read the same. The dance is behind a handshake of `--secret` writes
-from one state, and nothing shows until the last of them.
+it's dancing. Many of a generated robot's states read the same. Its dance is behind a handshake of
+`--secret` writes from one state, and nothing shows until the last of them.
 
 The detective fills Angluin's table (src/angluin.stet) and conjectures a machine. It attacks that
 with its old observations, then with `--walks` random walks, and then with systematic tests that
@@ -37,7 +61,9 @@ the table. Answers are remembered (src/lab.stet), and testing stops after `--bud
 Each level of depth multiplies the cost by the number of commands. A robot with 500 states and 12
 commands takes about a million resets, 0.2 s and 80 MB. The whole default budget takes a few seconds
 and about 1 GB, or up to 15 s and 1.5 GB if it all goes on walks. The largest budget takes about ten
-times that.
+times that. A robot from a file can be much harder than a generated one. One of 10,000 states that
+nearly all read the same took about 100 s and 3 GB, and one whose 10,000 states form a chain has a
+manual of 350 MB.
 
 ## What's proved, checked and tested
 An observation is what the five registers read after a reset and some writes. The proofs follow
@@ -58,13 +84,18 @@ investigation finishes. **They stop short of the printed text, which is only tes
 - An experiment whose answer was ever observed sends nothing. Any other costs at most one reset and
   its own writes, and adds to the bill exactly the resets and pokes that it sends.
 - What the simulated robot shows depends only on its wiring and the writes since its reset.
+- A robot's commands are just the writes that were listed for it, by value and then register. The
+  probe sends no other write.
+- A run changes no file except by one `io.save`, which replaces a file whole.
 
 **Checked on every run,** which panics and prints no manual if either is false:
 - The learned machine reproduces every observation. The audit that checks this is proved to pass
   exactly the machines that do.
 - Every state of the learned machine has a route.
 
-**Proved of any findings that pass those two checks:**
+**Checked on every save,** in the same way: the file's text reads back as the learned machine.
+
+**Proved of any findings that pass the two checks on every run:**
 - Along the routes, the writes after them and the dance, the robot showed what the machine says.
 - No two routes lead to the same state of the robot, whatever the budget. It was given the same
   writes after both, and then read differently.
@@ -77,14 +108,23 @@ The proofs about the detective hold for any robot on the bus, and those about th
 are separate. That the two fit together is only tested.
 
 **Enforced by the compiler:** the detective can't see the robot's wiring, and reaches the bus only
-through the lab's one probe, which can't be copied (package.stet). Nothing but the options goes into
-a robot or its manual, since that code can use no clock, file or outside source of chance.
+through the lab's one probe, which can't be copied (package.stet). Nothing but the options and the
+robot file's contents goes into a robot or its manual, since that code can use no clock, file or
+outside source of chance. The program can reach only the files that `--robot` and `--save` name.
 
-**Only tested,** mostly on generated robots, against a spy's own record or the real wiring:
+**Only tested,** mostly on generated and drawn robots, against a spy's own record or the real wiring:
 - The printed tables, the dance's walkthrough and its command, the bill, and the numbers in "How far
   the checks reached" agree with the robot. For 600 and 10,000 states, the dance and samples of the
   routes and transitions are replayed on the built program.
 - No transition names one listed state and leads to another, unless the manual warns that it may.
-- An investigation finishes, never trips those two checks, and stops testing at the budget.
+- An investigation finishes, never trips those checks, and stops testing at the budget.
 - A generated robot has the states and secret that were asked for, and `--replay` shows it truly.
-- 600 states take no more than seconds.
+- A generated robot of 600 states takes no more than seconds.
+- A file gives the robot that it describes, and a malformed one is refused with its line.
+- A saved robot answers as the printed tables say, and its first line agrees with the manual.
+- Files whose robots behave alike get the same manual, whatever their names for states, order, twins
+  and unreachable states. The drawn robots in the manual's tests take scattered writes, and may
+  dance in any state.
+- The manual's commands run in a shell, whatever the file is called.
+- A save leaves the old file or the new one after a kill, a power cut or a failing disk, and never
+  replaces the robot's own file.
