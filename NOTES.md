@@ -20,6 +20,7 @@ None.
    file's name. State names, order, twins and unreachable states never show.
 10. Every promise that the manual makes about a generated robot holds for a robot from a file.
 11. `--save` replaces a file whole or leaves it untouched, and never replaces the robot's own file.
+12. What the manual says of a rumor is what `--replay` shows for the same writes.
 
 ## Other rules
 - Reading a register is free, so the bill has only resets and pokes. All five registers are read
@@ -33,13 +34,13 @@ None.
 - Writes rank by value and then register, whatever their order in a file. That settles which of two
   equally short routes is listed.
 - The budget stops only walks and systematic tests, and one that has begun is finished. Filling the
-  table, replaying the manual's routes and telling their states apart always go on, so the bill can
-  be far above the budget. The walks go first, and may use all of it.
+  table, replaying the manual's routes, telling their states apart and trying rumors always go on, so
+  the bill can be far above the budget. The walks go first, and may use all of it.
 - The manual counts a depth only if all of its tests were run against the final machine. With
   no depth at all, it warns that a transition may name the wrong state.
-- Finding no dance isn't an error, and exits with 0. A wrong option, or a write in `--replay` that
-  the robot doesn't accept, exits with 2. A manual or a replay that can't be written exits with 1,
-  but a closed pipe, as after `| head`, ends the program quietly with 141.
+- Finding no dance isn't an error, and exits with 0. A wrong option, or a write in `--replay` or
+  `--rumor` that the robot doesn't accept, exits with 2. A manual or a replay that can't be written
+  exits with 1, but a closed pipe, as after `| head`, ends the program quietly with 141.
 - A robot file that can't be read exits with 1. A malformed one exits with 2, and says
   `detective: FILE:LINE: ` and what's wrong there. Neither prints anything on standard output.
 - `--robot` with `--seed`, `--states`, `--commands` or `--secret` exits with 2, even at their default
@@ -55,3 +56,12 @@ None.
 - A saved file's first line words its count as the manual does: "1 state", "10,001 states".
 - The file is saved before the manual is printed, and a failure to save is reported after it. That
   exits with 1 even if the pipe was closed. Saving to a link replaces the file that it leads to.
+- What a rumor shows is an observation like any other. So a rumor whose answers are known is free,
+  and one that carries on from the last experiment needs no reset. One that's given twice gets two
+  lines, and is paid for once.
+- If a rumor shows that the machine is wrong, dance or no dance, the remaining rumors are tried
+  first. Then the detective goes back to learning, and checks the new machine afresh, with what the
+  rumors and all else have left of the budget. So a rumor can add states, bring a shorter dance, and
+  leave the manual with fewer checks to report than it would have had.
+- A rumor with no writes, or `--rumor` with `--replay`, exits with 2. Every rumor is read before the
+  investigation begins, so a bad one costs no wait and saves nothing.
