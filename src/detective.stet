@@ -8,6 +8,7 @@ import ./machine { Machine, Route }
 import ./notebook
 import ./probe { Probe }
 import ./registers { Bus, Command, CommandSet }
+import ./rumor { Rumor, Verdict }
 
 // The walks don't use the robot's seed, which would be a clue to its wiring.
 const walk_seed = 221
@@ -15,6 +16,7 @@ const walk_seed = 221
 pub data Findings {
   machine: Machine,
   coverage: Coverage,
+  verdicts: List<Verdict>,
   lab: Lab,
   // How many states each conjecture had. The last one is `machine`.
   conjectures: List<Size>,
@@ -49,8 +51,9 @@ pub spec fn is_best_dance(lab: Lab, machine: Machine, dance: Route?) -> Bool {
     }
 }
 
-// Learns the robot that's on the bus.
-pub fn investigate(commands: CommandSet, effort: Effort) -> Findings uses Bus {
+// Learns the robot that's on the bus, and tries the rumors on it.
+pub fn investigate(commands: CommandSet, effort: Effort, rumors: [Rumor] = []) -> Findings
+    uses Bus {
   claim notebook.reproduces(result.machine, result.lab.notebook.observations)
   claim result.lab.agrees_with(result.machine)
 
@@ -94,16 +97,28 @@ pub fn investigate(commands: CommandSet, effort: Effort) -> Findings uses Bus {
   loop {
     machine = observations.conjecture(edit lab)
     conjectures.push(machine.state_count())
-    coverage = examine(edit lab, edit rng, machine, effort) catch counterexample {
+    (coverage, verdicts) = examine(
+      edit lab,
+      edit rng,
+      machine,
+      effort,
+      rumors,
+    ) catch counterexample {
       observations.refine(edit lab, machine, counterexample.entry)
       continue
     }
 
-    return Findings { machine, coverage, lab, conjectures }
+    return Findings { machine, coverage, verdicts, lab, conjectures }
   }
 }
 
-fn examine(edit lab: Lab, edit rng: random.Rng, machine: Machine, effort: Effort) -> Coverage {
+fn examine(
+  edit lab: Lab,
+  edit rng: random.Rng,
+  machine: Machine,
+  effort: Effort,
+  rumors: [Rumor],
+) -> (Coverage, List<Verdict>) {
   claim if succeeds { notebook.reproduces(machine, lab.notebook.observations) }
   claim if succeeds { machine.routes().size == machine.state_count() }
   claim if succeeds {
@@ -115,25 +130,31 @@ fn examine(edit lab: Lab, edit rng: random.Rng, machine: Machine, effort: Effort
     dance_is_best(lab, machine)
   }
 
-  claim if succeeds and result.depth is some(depth) {
+  claim if succeeds and result.0.depth is some(depth) {
     attack.are_detours_seen(lab, machine, machine.routes(), depth + 1)
       and attack.is_exact_up_to(lab, machine, machine.state_count() + depth)
   }
 
   claim if succeeds {
-    attack.is_all_that_was_asked(result, effort) or lab.bill().pokes >= effort.budget
+    attack.is_all_that_was_asked(result.0, effort) or lab.bill().pokes >= effort.budget
   }
 
   // The table only has some of the observations, and a counterexample among the rest is free.
   if lab.notebook.contradiction(machine) is some(entry) { fail Counterexample { entry } }
   coverage = attack.run(edit lab, edit rng, machine, effort)
 
-  // The attack compares each observation as it goes. This audit means that we needn't trust it to.
-  if lab.notebook.contradiction(machine) is not none {
-    panic("the attack overlooked a counterexample")
+  // The rumors come last. After a counterexample they come up again, but are free by then.
+  before_rumors = lab.notebook.observations.size
+  verdicts = rumor.try_all(edit lab, rumors)
+
+  // A rumor may show what the attack missed. The attack compares each of its own observations as it
+  // goes, and this audit means that we needn't trust it to.
+  if lab.notebook.contradiction(machine) is some(entry) {
+    if entry < before_rumors { panic("the attack overlooked a counterexample") }
+    fail Counterexample { entry }
   }
 
-  coverage
+  (coverage, verdicts)
 }
 
 proof fn dance_is_best(lab: Lab, machine: Machine) {

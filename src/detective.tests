@@ -1,7 +1,9 @@
 import ./fingerprints
 import ./probe { Bill }
 import ./robot { Model, Robot }
-import ./samples { Sketch, all_sequences, combination_lock, difference, eyes, has_twins }
+import ./samples {
+  Gossip, Sketch, all_sequences, combination_lock, difference, eyes, has_twins, rumors_about,
+}
 import ./spy { Spy }
 
 type Few = Int where 0 <= it <= 3
@@ -10,8 +12,8 @@ fn effort(walks: Size = 0, depth: Size = 0, budget: attack.Budget = 1_000_000) -
   Effort { walks, depth, budget }
 }
 
-fn findings_for(wiring: Machine, allowed: Effort) -> Findings {
-  with Bus = Robot.new(wiring) { investigate(wiring.commands, allowed) }
+fn findings_for(wiring: Machine, allowed: Effort, rumors: [Rumor] = []) -> Findings {
+  with Bus = Robot.new(wiring) { investigate(wiring.commands, allowed, rumors) }
 }
 
 // So little effort leaves many of these machines wrong, and the rules have to hold for those too.
@@ -20,11 +22,12 @@ test "the machine reproduces all that the robot showed, and nothing was paid for
   walks: Few,
   depth: Few,
   budget: u8,
+  gossip: Gossip,
 ) {
   wiring = sketch.machine()
   var spy = Spy { wiring }
   findings = with Bus = edit spy {
-    investigate(wiring.commands, Effort { walks, depth, budget })
+    investigate(wiring.commands, Effort { walks, depth, budget }, rumors_about(wiring, gossip))
   }
 
   machine = findings.machine
@@ -131,4 +134,84 @@ test "no two routes lead to the same state of the robot, even when the budget ru
   wiring = robot.generate(model)
   routes = findings_for(wiring, effort(walks: 1000, depth: 2, budget: budget)).machine.routes()
   expect Set.of(routes.map(route => wiring.run(0, route.sequence))).size == routes.size
+}
+
+test "a rumor opens a lock that the checks missed, and the dance leaves out its detour" {
+  lock = combination_lock(6)
+  budget: attack.Budget = each(0, 1_000_000)
+  expect findings_for(lock, effort(depth: 1, budget: budget)).machine.dance() is none
+  findings = findings_for(lock, effort(depth: 1, budget: budget), [[1, 0, 1, 1, 1, 1, 1, 1, 1]])
+  expect findings.verdicts.map(verdict => verdict.danced_after) == [8]
+  expect findings.machine == lock and findings.machine.dance()?.sequence.size == 6
+}
+
+test "the checks that a rumor's machine reports are its own, and not the refuted one's" {
+  lock = combination_lock(6)
+  opener: Rumor = [1, 1, 1, 1, 1, 1]
+  expect findings_for(lock, effort(depth: 1), [opener]).coverage == Coverage { walks: 0, depth: 1 }
+
+  // This is enough to check the first conjecture, and the rumor spends the rest.
+  tight = effort(depth: 1, budget: 12)
+  expect findings_for(lock, tight).coverage.depth == 1
+  expect findings_for(lock, tight, [opener]).coverage.depth is none
+}
+
+// Returns the sequences that trying the rumors would add to those that were observed, in order.
+fn news_in(rumors: [Rumor], observed: [List<Command>]) -> List<List<Command>> {
+  var news = List<List<Command>>()
+  for writes in rumors {
+    for length in 0..=writes.size {
+      sent = copy writes[..length]
+      if not observed.has(sent) { news.push_unique(sent) }
+    }
+  }
+
+  news
+}
+
+fn predicts(machine: Machine, wiring: Machine, sequences: [List<Command>]) -> Bool {
+  sequences.all(
+    sent => machine.reading(machine.run(0, sent)) == wiring.reading(wiring.run(0, sent))
+  )
+}
+
+test "rumors are tried where the detective would have stopped, and it learns from them" {
+  var rng = random.new(2), surprises = 0, false_surprises = 0, promised = 0
+  for _ in 0..1500 {
+    wiring = if rng.below(2) == 0 {
+      sly_machine(edit rng, rng.between(2, 9))
+    } else {
+      robot.generate(Model { seed: u64(rng.below(1000)), states: 7, commands: 2, secret: 4 })
+    }
+
+    allowed = effort(depth: rng.below(2), budget: rng.below(600))
+    rumors: List<Rumor> =
+      List.filled_by(3, _ => List.filled_by(rng.between(1, 20), _ => u8(rng.below(2))))
+    var alone = Spy { wiring }, told = Spy { wiring }
+    before = with Bus = edit alone { investigate(wiring.commands, allowed) }
+    after = with Bus = edit told { investigate(wiring.commands, allowed, rumors) }
+    expected = alone.observed + news_in(rumors, alone.observed)
+    expect told.observed.first_items(expected.size) == expected[..]
+    expect told.saw_no_waste()
+    expect after.lab.bill()
+      == Bill { resets: told.runs.size, pokes: told.runs.sum(run => run.size) }
+
+    expect predicts(after.machine, wiring, told.observed)
+    if predicts(before.machine, wiring, expected) {
+      expect told.observed == expected
+      expect after.machine == before.machine and after.coverage == before.coverage
+      continue
+    }
+
+    surprises += 1
+    if after.verdicts.all(verdict => verdict.danced_after is none) { false_surprises += 1 }
+    if after.coverage.depth is some(depth)
+        and wiring.routes().size <= after.machine.state_count() + depth {
+      expect difference(after.machine, wiring) is none
+      promised += 1
+    }
+  }
+
+  // The test would be empty if rumors always or never refuted the machine, or only true ones did.
+  expect 100 < surprises < 1400 and false_surprises > 20 and promised > 20
 }

@@ -51,6 +51,13 @@ pub fn Sketch.machine(self) -> Machine {
   )
 }
 
+// The plans of some rumors, for whichever robot they're told of.
+pub type Gossip = List<List<u8>>
+
+pub fn rumors_about(wiring: Machine, gossip: Gossip) -> List<List<registers.Command>> {
+  gossip.map(picks => picks.map(pick => u8(pick % wiring.commands.count)))
+}
+
 // Lists every sequence of at most this length, with the shorter ones first.
 pub fn all_sequences(command_count: Int, max_length: Int) -> List<List<registers.Command>> {
   var sequences: List<List<registers.Command>> = [[]], done = 0
