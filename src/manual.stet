@@ -5,16 +5,18 @@ import ./detective { Findings }
 import ./machine { Machine, Route }
 import ./portrait
 import ./registers { CommandSet, Register }
+import ./rumor { Verdict }
 
 // `robot_command` is the command line that gives this robot.
 pub fn write(findings: Findings, effort: Effort, robot_command: Str) -> Text {
   machine = findings.machine
-  sections: List<Text> = [
+  var sections: List<Text> = [
     "THE MISSING MANUAL\nfor the toy robot of `{robot_command}`\n",
     register_map(machine.commands),
     states(machine),
     transitions(machine),
     checks(findings, effort),
+    rumors(findings.verdicts, machine.commands),
     bill(findings),
     if machine.dance() is some(route) {
       dance(machine, route, robot_command)
@@ -23,6 +25,7 @@ pub fn write(findings: Findings, effort: Effort, robot_command: Str) -> Text {
     },
   ]
 
+  sections.retain(section => not section.is_empty())
   sections.join("\n")
 }
 
@@ -133,6 +136,23 @@ pub fn caveat(findings: Findings) -> Text {
 
 fn most_states(findings: Findings, depth: Size) -> Text {
   count(findings.machine.state_count() + depth, "state")
+}
+
+// It's empty if there were none.
+fn rumors(verdicts: [Verdict], commands: CommandSet) -> Text {
+  if verdicts.is_empty() { return "" }
+  var text = "RUMORS\n"
+  for verdict in verdicts {
+    outcome = if verdict.danced_after is some(sent) {
+      "sets off the dance after {count(sent, "write")}"
+    } else {
+      "doesn't set off the dance"
+    }
+
+    text.add("- '{commands.sequence_text(verdict.writes)}' {outcome}.\n")
+  }
+
+  text
 }
 
 fn bill(findings: Findings) -> Text {

@@ -3,13 +3,14 @@ import random
 import ./registers { Bus, Command }
 import ./robot { Robot }
 import ./robot_file
-import ./samples { Sketch, all_sequences, combination_lock }
+import ./rumor { Rumor }
+import ./samples { Gossip, Sketch, all_sequences, combination_lock, rumors_about }
 import ./spy { Spy }
 
 type Few = Int where 0 <= it <= 2
 
-fn manual_for(wiring: Machine, effort: Effort) -> Text {
-  findings = with Bus = Robot.new(wiring) { detective.investigate(wiring.commands, effort) }
+fn manual_for(wiring: Machine, effort: Effort, rumors: [Rumor] = []) -> Text {
+  findings = with Bus = Robot.new(wiring) { detective.investigate(wiring.commands, effort, rumors) }
   write(findings, effort, "detective")
 }
 
@@ -74,11 +75,15 @@ test "the manual is true to the robot, even when the checks were too weak to lea
   walks: Few,
   depth: Few,
   budget: u8,
+  gossip: Gossip,
 ) {
   wiring = sketch.machine()
   effort = Effort { walks, depth, budget }
   var spy = Spy { wiring }
-  findings = with Bus = edit spy { detective.investigate(wiring.commands, effort) }
+  findings = with Bus = edit spy {
+    detective.investigate(wiring.commands, effort, rumors_about(wiring, gossip))
+  }
+
   manual = write(findings, effort, "detective")
   state_rows = table_under(manual, "STATES")
   moves = table_under(manual, "TRANSITIONS")
@@ -120,10 +125,14 @@ test "a saved robot, read back, answers as the manual's tables say" (
   walks: Few,
   depth: Few,
   budget: u16,
+  gossip: Gossip,
 ) {
   wiring = sketch.machine()
   effort = Effort { walks, depth, budget }
-  findings = with Bus = Robot.new(wiring) { detective.investigate(wiring.commands, effort) }
+  findings = with Bus = Robot.new(wiring) {
+    detective.investigate(wiring.commands, effort, rumors_about(wiring, gossip))
+  }
+
   manual = write(findings, effort, "detective")
   file = robot_file.write(findings.machine, caveat(findings))
   saved = robot_file.parse(file)
@@ -181,12 +190,14 @@ test "files whose robots behave alike get the same manual" (
   walks: Few,
   depth: Few,
   budget: u16,
+  gossip: Gossip,
 ) {
   var rng = random.new(seed)
   wiring = sketch.machine()
   effort = Effort { walks, depth, budget }
-  expect manual_for(robot_file.parse(disguise(wiring, edit rng)), effort)
-    == manual_for(wiring, effort)
+  rumors = rumors_about(wiring, gossip)
+  expect manual_for(robot_file.parse(disguise(wiring, edit rng)), effort, rumors)
+    == manual_for(wiring, effort, rumors)
 }
 
 // Returns the number that follows some words, if the manual has them.
@@ -201,10 +212,14 @@ test "each number in the checks is the one that was found" (
   walks: Few,
   depth: Few,
   budget: u16,
+  gossip: Gossip,
 ) {
   wiring = sketch.machine()
   effort = Effort { walks, depth, budget }
-  findings = with Bus = Robot.new(wiring) { detective.investigate(wiring.commands, effort) }
+  findings = with Bus = Robot.new(wiring) {
+    detective.investigate(wiring.commands, effort, rumors_about(wiring, gossip))
+  }
+
   manual = write(findings, effort, "detective")
   state_count = table_under(manual, "STATES").size - 1
   reached = findings.coverage.depth
@@ -311,4 +326,25 @@ test "with no budget, it promises nothing" {
   expect manual.contains("predicted 0 random walks")
     and manual.contains("No systematic test was finished")
   expect manual.contains("Nothing up to 1 write long") and not manual.contains("exact")
+}
+
+test "rumors have a section of their own, just before the bill" {
+  effort = Effort { walks: 0, depth: 0, budget: 1000 }
+  manual = manual_for(small_robot(), effort, [[1, 2, 4, 0], [4], [4]])
+  expect manual.contains("""
+    may surprise you.
+
+    RUMORS
+    - 'ARMS=0 WHEELS=0 EYES=1 EYES=0' sets off the dance after 3 writes.
+    - 'EYES=1' doesn't set off the dance.
+    - 'EYES=1' doesn't set off the dance.
+
+    THE BILL
+    """)
+}
+
+test "a long rumor's count is worded like the manual's others" {
+  writes: Rumor = List.filled(1000, 0) + [1, 1, 1, 1]
+  manual = manual_for(combination_lock(4), Effort { walks: 0, depth: 0, budget: 0 }, [writes])
+  expect manual.contains("' sets off the dance after 1,004 writes.\n")
 }
