@@ -25,21 +25,29 @@ data Options {
   commands: CommandCount?,  // how many different writes it accepts (12 by default)
   // how many writes its secret handshake has, or 0 for no dance (3 by default)
   secret: Size?,
-  robot: cli.File?,  // don't generate a robot, but read it from this file
-  walks: Size = 1000,  // how many random walks to attack each conjecture with
-  depth: Size = 2,  // how many hidden states the systematic tests should rule out
+  robot: cli.File?,              // don't generate a robot, but read it from this file
+  walks: Size = 1000,            // how many random walks to attack each conjecture with
+  depth: Size = 2,               // how many hidden states the systematic tests should rule out
   budget: Budget = 100_000_000,  // stop testing once this many pokes are spent
-  replay: Text?,  // don't investigate, but try these writes, as in 'EYES=1 ARMS=2'
+  replay: Text?,                 // don't investigate, but try these writes, as in 'EYES=1 ARMS=2'
+  // also try these writes, as in --replay, and say in the manual if they set off the dance
+  rumors: List<Text>,
   save: cli.File?,  // also save the learned machine to this file, which --robot can read
 }
   where robot is none or (seed is none and states is none and commands is none and secret is none),
     "--robot can't be used with --seed, --states, --commands or --secret",
     (secret else usual.secret) < (states else usual.states),
     "--secret has to be less than --states, as each of its writes takes a state",
-    save is none or replay is none, "--save can't be used with --replay, which learns nothing"
+    save is none or replay is none, "--save can't be used with --replay, which learns nothing",
+    rumors.is_empty() or replay is none,
+    "--rumor can't be used with --replay, which prints no manual",
+    rumors.all(writes => writes.words().count() > 0), "--rumor needs at least one write"
 
 Options is cli.Cli {
-  robot as "--robot FILE", replay as "--replay WRITES", save as "--save FILE"
+  robot as "--robot FILE",
+  replay as "--replay WRITES",
+  rumors as "--rumor WRITES",
+  save as "--save FILE"
 }
 
 // A robot, and the command line that gives it again.
@@ -77,7 +85,8 @@ fn run(subject: Subject, options: Options) -> Output uses nothing {
     }
 
     effort = Effort { walks: options.walks, depth: options.depth, budget: options.budget }
-    findings = detective.investigate(commands, effort)
+    rumors = options.rumors.map(writes => replay.parse(writes, commands))
+    findings = detective.investigate(commands, effort, rumors)
     Output {
       printed: manual.write(findings, effort, subject.command),
       learned: options.save.map(_ => robot_file.write(findings.machine, manual.caveat(findings))),

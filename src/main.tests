@@ -3,7 +3,7 @@ import shlex
 import server/scenarios {
   CommandResult, check_all_or_nothing, check_concurrent, read_file, run_command, write_file,
 }
-import ./samples { blink }
+import ./samples { Gossip, Sketch, blink, rumors_about }
 
 fn with_tool(scene: fn()) {
   scenarios.run(main, autostart: false, files: [("blink.robot", blink)], scene)
@@ -279,4 +279,136 @@ test "a save beside another save, or beside a reader, leaves a whole file" with 
     write_file("out", "takes EYES=1 ARMS=0\nstate only 2 2 2 2 0\n")
     check_concurrent("--robot blink.robot --walks 0 --depth 0 --save out", other)
   })
+}
+
+const blink_rumors: [u8] = embed "golden/blink_rumors.txt"
+const born_rumors: [u8] = embed "golden/born_rumors.txt"
+const clap_rumors: [u8] = embed "golden/clap_rumors.txt"
+const danceless_rumors: [u8] = embed "golden/danceless_rumors.txt"
+
+test "each rumor gets a line, and one whose answers are known is free" with scenarios {
+  with_tool(() => {
+    expect run_command("--robot blink.robot --rumor 'EYES=1 ARMS=3 EYES=2' --rumor ARMS=3")
+      == CommandResult { stdout: blink_rumors.utf8_lossy() }
+  })
+}
+
+test "a rumor is tried to its end with no budget, and goes on the bill" with scenarios {
+  with_tool(() => {
+    write_file(
+      "clap.robot",
+      """
+        takes ARMS=1 ARMS=2
+        state idle 0 0 0 0 0 ARMS=1:party
+        state party 3 3 3 3 1 ARMS=2:idle
+
+        """,
+    )
+    rumors = "--rumor ' arms=2  Arms=2 arms=2 ARMS=2 ARMS=1 ARMS=2' --rumor ARMS=1"
+    expect run_command("--robot clap.robot --walks 0 --budget 0 {rumors} --save learned.robot")
+      == CommandResult { stdout: clap_rumors.utf8_lossy() }
+    expect read_file("learned.robot")?.lines().last() == "state 1 3 3 3 3 1 ARMS=2:0"
+  })
+}
+
+test "on a robot that dances at reset, a rumor takes 0 writes" with scenarios {
+  with_tool(() => {
+    write_file(
+      "born.robot",
+      "takes VOICE=0 VOICE=3\nstate jig 3 3 3 3 1 VOICE=0:rest\nstate rest 0 0 0 0 0 VOICE=3:jig\n",
+    )
+    expect run_command("--robot born.robot --walks 0 --depth 0 --rumor VOICE=0")
+      == CommandResult { stdout: born_rumors.utf8_lossy() }
+  })
+}
+
+test "a false rumor about a generated robot isn't an error" with scenarios {
+  with_tool(() => {
+    options = "--seed 3 --states 4 --commands 3 --secret 0 --walks 0 --depth 1"
+    writes = "WHEELS=0 EYES=0 ARMS=0 ARMS=0 WHEELS=0 EYES=0 EYES=0 ARMS=0"
+    expect run_command("{options} --rumor '{writes}'")
+      == CommandResult { stdout: danceless_rumors.utf8_lossy() }
+  })
+}
+
+test "a dance that only a rumor finds is in the manual and the saved file" with scenarios {
+  with_tool(() => {
+    wiring = robot.generate(Model { seed: 1, states: 12, commands: 4, secret: 5 })
+    route = wiring.dance() else panic("this robot has no dance")
+    writes = wiring.commands.sequence_text(route.sequence)
+    options = "--states 12 --commands 4 --secret 5 --walks 0 --depth 1"
+    expect run_command(options).stdout.contains("No dance turned up")
+    manual = run_command("{options} --rumor '{writes}' --save out").stdout
+    expect manual.contains("- '{writes}' sets off the dance after {route.sequence.size} writes.")
+    expect manual.ends_with(" --secret 5 --replay '{writes}'\n") and not manual.contains("--rumor")
+    expect run_command("--robot out --replay '{writes}'").stdout.ends_with(" DANCING\n")
+  })
+}
+
+test "a bad rumor is refused, and nothing is saved" with scenarios {
+  (options, complaint) = each(
+    ("--robot blink.robot --rumor EYES=1 --rumor 'EYES=1 VOICE=2'", `accept the write "VOICE=2"`),
+    ("--rumor 'EYES=1 STATUS=1'", `accept the write "STATUS=1"`),
+    ("--rumor EYES=1,ARMS=1", `accept the write "EYES=1,ARMS=1"`),
+    ("--rumor ' '", "--rumor needs at least one write"),
+    ("--rumor EYES=1 --rumor ''", "--rumor needs at least one write"),
+    ("--rumor '\t\r\n'", "--rumor needs at least one write"),
+  )
+  save = each("", " --save out")
+  with_tool(() => {
+    result = run_command("{options}{save}")
+    expect result.exit_code == 2 and result.stdout == "" and read_file("out") is none
+    expect result.stderr.contains(complaint)
+  })
+}
+
+test "--rumor refuses a replay" with scenarios {
+  with_tool(() => {
+    result = run_command("--rumor EYES=1 --replay EYES=1")
+    expect result.exit_code == 2 and result.stdout == ""
+    expect result.stderr.contains("--rumor can't be used with --replay")
+  })
+}
+
+type Few = Int where 0 <= it <= 2
+
+// What a person would make of a replay, by looking down its STATUS column.
+fn outcome_in(transcript: Str) -> Text {
+  match transcript.lines()[1..].find_where(row => row.words().get(5) == "1") {
+    none => "doesn't set off the dance"
+    some(1) => "sets off the dance after 1 write"
+    some(sent) => "sets off the dance after {sent} writes"
+  }
+}
+
+test "what the manual says of a rumor is what a replay shows" (
+  sketch: Sketch,
+  gossip: Gossip,
+  walks: Few,
+  depth: Few,
+  budget: u8,
+) {
+  wiring = sketch.machine()
+  subject = Subject { wiring, command: "detective" }
+  rumors = rumors_about(wiring, gossip)
+    .filter(writes => not writes.is_empty())
+    .map(writes => wiring.commands.sequence_text(writes))
+  plain = Options {
+    seed: none,
+    states: none,
+    commands: none,
+    secret: none,
+    robot: none,
+    replay: none,
+    rumors: [],
+    save: none,
+  }
+
+  manual = run(subject, Options { ..plain, walks, depth, budget, rumors }).printed
+  lines = rumors.map(writes => {
+    "- '{writes}' {outcome_in(run(subject, Options { ..plain, replay: writes }).printed)}."
+  })
+
+  expect manual.cut_text("\nRUMORS\n").1.map(rest => Text(rest.cut_text("\n\nTHE BILL\n").0))
+    == if lines.is_empty() { none } else { lines.join("\n") }
 }
