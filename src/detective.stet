@@ -79,6 +79,14 @@ pub fn investigate(commands: CommandSet, effort: Effort, rumors: [Rumor] = []) -
     }
   }
 
+  // Each rumor was tried in full, and no robot that showed the same would replay it differently.
+  claim rumor.are_settled(result.lab, rumors, result.verdicts)
+  claim every robot: Machine {
+    if result.lab.agrees_with(robot) {
+      every verdict in result.verdicts { verdict.is_true_of(robot) }
+    }
+  }
+
   // The coverage is that of the last attack, and not an earlier conjecture's or what was asked for.
   claim last attack.run returned coverage and coverage == result.coverage
 
@@ -139,13 +147,20 @@ fn examine(
     attack.is_all_that_was_asked(result.0, effort) or lab.bill().pokes >= effort.budget
   }
 
+  claim if succeeds { rumor.are_settled(lab, rumors, result.1) }
+
+  // No rumor is tried until the machine has survived the attack.
+  claim before rumor.try_all(_, _) { attack.run returned _ }
+
   // The table only has some of the observations, and a counterexample among the rest is free.
   if lab.notebook.contradiction(machine) is some(entry) { fail Counterexample { entry } }
   coverage = attack.run(edit lab, edit rng, machine, effort)
 
   // The rumors come last. After a counterexample they come up again, but are free by then.
+  spec attacked = lab
   before_rumors = lab.notebook.observations.size
   verdicts = rumor.try_all(edit lab, rumors)
+  prove lab.grew_from(attacked)
 
   // A rumor may show what the attack missed. The attack compares each of its own observations as it
   // goes, and this audit means that we needn't trust it to.
@@ -154,6 +169,12 @@ fn examine(
     fail Counterexample { entry }
   }
 
+  prove lab.agrees_with(machine)
+  prove every route in machine.routes() {
+    attack.is_rehearsed(lab, route.sequence, machine.commands.count)
+  }
+
+  prove are_confirmed(lab, machine, machine.routes())
   (coverage, verdicts)
 }
 

@@ -83,6 +83,7 @@ pub fn Lab.step(edit self, previous: Entry, command: Command) -> Entry {
   require previous < @notebook.observations.size
   claim notebook.extends(@notebook.observations, result, previous, command)
   claim @has(result) and @writes(result) == asked
+  claim @grew_from(old self)
 
   // The bill counts exactly what the robot receives, and a known answer costs nothing.
   claim @bill().resets == (old @probe.bill).resets + Bus.reset.calls.size
