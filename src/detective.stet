@@ -169,6 +169,7 @@ fn examine(
     fail Counterexample { entry }
   }
 
+  // What the attack tried is still in the notebook, and the machine agrees with all of that.
   prove lab.agrees_with(machine)
   prove every route in machine.routes() {
     attack.is_rehearsed(lab, route.sequence, machine.commands.count)

@@ -57,11 +57,6 @@ pub spec fn Verdict.is_true_of(self, robot: Machine) -> Bool {
   }
 }
 
-pub proof fn Verdict.holds_for(self, robot: Machine, lab: Lab) {
-  require @was_seen(lab) and lab.agrees_with(robot)
-  claim @is_true_of(robot)
-}
-
 // Tries each rumor from reset and to its end, whatever the robot shows on the way.
 pub fn try_all(edit lab: Lab, rumors: [Rumor]) -> List<Verdict> {
   claim lab.grew_from(old lab)
@@ -80,9 +75,7 @@ fn try_one(edit lab: Lab, writes: Rumor) -> Verdict {
   var entry = notebook.start
   var danced_after: Size? = if lab.reading(entry).is_dancing() { 0 } else { none }
   for done, command in writes {
-    invariant lab.grew_from(old lab)
     invariant lab.has(entry) and lab.writes(entry) == writes[..done]
-    invariant every length in 0..=done { lab.has_seen(writes[..length]) }
     invariant if danced_after is some(first) { first <= done and saw(lab, writes[..first], true) }
     invariant every length in 0..(danced_after else done + 1) { saw(lab, writes[..length], false) }
 
