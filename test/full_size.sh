@@ -104,3 +104,40 @@ check_transitions 2500 64
 "$PROGRAM" $robot --save again | sed 's/--robot saved/--seed 1 --states 10000 --commands 16 --secret 3/' |
   cmp - manual
 cmp saved again
+
+# Prints this many writes at random.
+junk() {
+  awk -v n="$1" 'BEGIN {
+    split("EYES ARMS WHEELS VOICE", names)
+    srand(1)
+    for (i = 0; i < n; i++) printf " %s=%d", names[1 + int(rand() * 4)], int(rand() * 3)
+  }'
+}
+
+# Prints the line that the manual should have for a rumor, by looking down a replay's STATUS column.
+verdict_on() {
+  "$PROGRAM" $robot --replay "$1" | awk '
+    NR > 2 { writes = writes (NR > 3 ? " " : "") $1 }
+    NR > 1 && $6 == 1 && !outcome { outcome = "sets off the dance after " NR - 2 " writes" }
+    END { print "- \047" writes "\047 " (outcome ? outcome : "doesn\047t set off the dance") "." }'
+}
+
+# Only a rumor finds this dance. Each is about as long as one argument can be.
+robot="--seed 7 --states 600 --commands 12 --secret 4"
+secret=$("$PROGRAM" $robot --depth 3 | sed -n "s/.*--replay '\(.*\)'/\1/p")
+"$PROGRAM" $robot --depth 1 | grep -q '^No dance turned up'
+noise=$(junk 15000)
+"$PROGRAM" $robot --depth 1 --rumor "$noise" --rumor "$secret$noise" > manual
+{ verdict_on "$noise"; verdict_on "$secret$noise"; } > shown
+grep "^- '" manual | cmp - shown
+grep -q 'found 600 states' manual
+check_dance
+check_routes 10
+
+# Even with no budget, the saved machine reproduces all that a rumor showed.
+robot="--states 10000 --commands 16 --secret 0"
+"$PROGRAM" $robot --budget 0 --rumor "$noise" --save saved > manual
+verdict_on "$noise" > shown
+grep "^- '" manual | cmp - shown
+"$PROGRAM" $robot --replay "$noise" > shown
+"$PROGRAM" --robot saved --replay "$noise" | cmp - shown

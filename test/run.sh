@@ -3,6 +3,7 @@
 set -eu
 
 "$PROGRAM" --help | grep -q usage
+"$PROGRAM" --help | grep -q -e '--rumor WRITES .*dance'
 "$PROGRAM" --replay 'EYES=1 ARMS=2' | grep -q '^ARMS=2 '
 
 code=0
