@@ -63,5 +63,4 @@ None.
   first. Then the detective goes back to learning, and checks the new machine afresh, with what the
   rumors and all else have left of the budget. So a rumor can add states, bring a shorter dance, and
   leave the manual with fewer checks to report than it would have had.
-- A rumor with no writes, or `--rumor` with `--replay`, exits with 2. Every rumor is read before the
-  investigation begins, so a bad one costs no wait and saves nothing.
+- Every rumor is read before the investigation begins, so a bad one costs no wait and saves nothing.

@@ -25,6 +25,27 @@ Other things to try (`--help` lists every option):
     tmp/detective --secret 5                               # a dance that the checks miss
     tmp/detective --secret 5 --depth 4                     # and deeper checks that find it
 
+## Rumors
+`--rumor WRITES` tries a sequence that's said to set off the dance. Its writes are typed as for
+`--replay`, and it may be given several times, for any robot and with `--save`.
+
+    tmp/detective --secret 5 --rumor 'EYES=1 ARMS=0 VOICE=0 ARMS=1 VOICE=2 ARMS=1 WHEELS=2' --rumor arms=2
+
+The manual then has a line for each, just before the bill:
+
+    RUMORS
+    - 'EYES=1 ARMS=0 VOICE=0 ARMS=1 VOICE=2 ARMS=1 WHEELS=2' sets off the dance after 7 writes.
+    - 'ARMS=2' doesn't set off the dance.
+
+The number is how many of the writes had been sent when the robot first danced. Rumors are tried
+where the detective would otherwise stop, in order, from reset and to their last write, even if the
+budget is spent. What that costs goes on the bill. If one shows something that the checks missed, as
+the first does here, the detective learns from it and checks the new machine with what's left of the
+budget. So the tables and the secret dance always agree with the rumors.
+
+A false rumor isn't an error. One with no writes, or with a write that the robot doesn't take, exits
+with 2, and so does `--rumor` with `--replay`.
+
 ## Robot files
 `--robot FILE` investigates a robot of your own, or pokes it with `--replay`. `--save FILE` prints
 the usual manual for any robot, and also saves the learned machine in the same format.
@@ -65,6 +86,11 @@ times that. A robot from a file can be much harder than a generated one. One of 
 nearly all read the same took about 100 s and 3 GB, and one whose 10,000 states form a chain has a
 manual of 350 MB.
 
+A rumor that the machine predicts costs at most a reset and its own writes. Learning from one that
+refutes it isn't held to the budget, and costs more the longer the rumor stays among hidden states.
+On a robot of 700 states, a rumor that gave away a handshake of 100 writes took 5 s and 1 GB, and one
+of 200 took 22 s and 3 GB. One that idled for 15,000 writes in a hidden state took 3 s and 2 GB.
+
 ## What's proved, checked and tested
 An observation is what the five registers read after a reset and some writes. The proofs follow
 those from the calls on the bus (src/probe.stet) to the findings that the manual is written from,
@@ -81,6 +107,8 @@ investigation finishes. **They stop short of the printed text, which is only tes
 - If the checks reached a depth, every sequence of up to one more write than that was tried after
   each route. The number of walks that's reported is the number that ran to their full length.
 - All the walks and the whole depth that were asked for are done, unless the budget is spent.
+- There's a verdict for each rumor, in their order. The robot was read after a reset and after each
+  of the rumor's writes, and first danced just where the verdict says, or never if it says so.
 - An experiment whose answer was ever observed sends nothing. Any other costs at most one reset and
   its own writes, and adds to the bill exactly the resets and pokes that it sends.
 - What the simulated robot shows depends only on its wiring and the writes since its reset.
@@ -118,6 +146,8 @@ outside source of chance. The program can reach only the files that `--robot` an
   routes and transitions are replayed on the built program.
 - No transition names one listed state and leads to another, unless the manual warns that it may.
 - An investigation finishes, never trips those checks, and stops testing at the budget.
+- A rumor's line in the manual is what `--replay` shows. Rumors are sent in order, just where the
+  detective would have stopped, and change the machine and its checks only if they refute it.
 - A generated robot has the states and secret that were asked for, and `--replay` shows it truly.
 - A generated robot of 600 states takes no more than seconds.
 - A file gives the robot that it describes, and a malformed one is refused with its line.
