@@ -51,8 +51,10 @@ pub fn Sketch.machine(self) -> Machine {
   )
 }
 
-// The plans of some rumors, for whichever robot they're told of.
-pub type Gossip = List<List<u8>>
+// The plans of some rumors, for whichever robot they're told of. Looking every step up in the
+// printed tables is slow, so the long ones are left to test/full_size.sh.
+pub type Gossip = List<Picks> where it.size <= 5
+pub type Picks = List<u8> where it.size <= 30
 
 pub fn rumors_about(wiring: Machine, gossip: Gossip) -> List<List<registers.Command>> {
   gossip.map(picks => picks.map(pick => u8(pick % wiring.commands.count)))
