@@ -92,31 +92,35 @@ On a robot of 700 states, a rumor that gave away a handshake of 100 writes took 
 of 200 took 22 s and 3 GB. One that idled for 15,000 writes in a hidden state took 3 s and 2 GB.
 
 ## What's proved, checked and tested
-An observation is what the five registers read after a reset and some writes. The proofs follow
-those from the calls on the bus (src/probe.stet) to the findings that the manual is written from,
-and the main claims are on `investigate` in src/detective.stet. They say what holds if an
-investigation finishes. **They stop short of the printed text, which is only tested.**
+An observation is what the five registers read after a reset and some writes. A route is the writes
+that the manual lists for reaching a state. The findings are what the manual is written from: the
+learned machine, how far it was checked, and a verdict on each rumor.
+
+The proofs say what holds of the findings if an investigation finishes, and not that it finishes or
+how soon. **Reading the options, rumors and robot file is only tested, and so is the printed text.**
+The main claims are on `investigate` in src/detective.stet.
 
 **Proved:**
-- The notebook has one entry for each observation, with what the robot showed and the writes that it
-  had been sent since its reset. No entry is ever changed or lost.
+- The detective records every observation: what the robot showed, and the writes that it had been
+  sent since its reset. No record is ever changed or lost.
 - Each route, each write after a route and each step of the dance was tried on the robot from reset.
 - In the learned machine, each route leads to its state, no route is longer than it need be, and no
   state that can be reached is left out. The dance is a shortest way to a state that dances, and is
   missing only if there's none.
-- If the checks reached a depth, every sequence of up to one more write than that was tried after
-  each route. The number of walks that's reported is the number that ran to their full length.
+- If the checks reached depth N, every sequence of up to N + 1 writes was tried after each route.
+- The number of walks that's reported is the number that ran to their full length.
 - All the walks and the whole depth that were asked for are done, unless the budget is spent.
 - There's a verdict for each rumor, in their order. The robot was read after a reset and after each
   of the rumor's writes, and first danced just where the verdict says, or never if it says so.
-- An experiment whose answer was ever observed sends nothing. Any other costs at most one reset and
-  its own writes, and adds to the bill exactly the resets and pokes that it sends.
+- No observation is paid for twice. Each new one costs at most one reset and the writes that lead to
+  it. That a whole walk or rumor needs no more than one reset is only tested.
+- The bill counts exactly the resets and pokes that were sent.
 - What the simulated robot shows depends only on its wiring and the writes since its reset.
-- A robot's commands are just the writes that were listed for it, by value and then register. The
-  probe sends no other write.
-- A run changes no file except by one `io.save`, which replaces a file whole.
+- A robot's commands are just the writes that were listed for it, ranked by value and then register.
+  The detective sends no other write.
+- A run saves at most one file, replaces it whole, and changes no other.
 
-**Checked on every run,** which panics and prints no manual if either is false:
+**Checked on every run.** If either is false, the program panics and prints no manual:
 - The learned machine reproduces every observation. The audit that checks this is proved to pass
   exactly the machines that do.
 - Every state of the learned machine has a route.
@@ -128,9 +132,8 @@ investigation finishes. **They stop short of the printed text, which is only tes
 - No two routes lead to the same state of the robot, whatever the budget. It was given the same
   writes after both, and then read differently.
 - If the robot was ever seen to dance, the findings have a dance, and none that was seen is shorter.
-- If the checks reached a depth, take any robot with the same commands that would have given the
-  same observations, and has at most that many states more than the machine. No sequence tells it
-  from the machine (src/exactness.stet).
+- If the checks reached depth N, and the robot has at most N states more than the machine, the
+  machine is exact: no sequence tells the two apart (src/exactness.stet).
 
 The proofs about the detective hold for any robot on the bus, and those about the simulated robot
 are separate. That the two fit together is only tested.
