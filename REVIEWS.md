@@ -63,3 +63,69 @@ README.md or NOTES.md names the first three gaps, and the format that was asked 
    another robot, with no warning, since a write that's left out changes nothing. The default
    robot's file has 1,561 bytes, and 47 of the ways to cut it were accepted. `--save` itself leaves
    no such file.
+
+## 2027-01-06, at eeeece5 (second review)
+I looked where the review above didn't. I found a second slow robot, and an unlikely way to lose a
+robot's file. I found no wrong answer and no panic. The code hasn't changed, so all of the above is
+still open.
+
+### What I tried
+- All 42,873 robots of 2 writes and up to 4 states that show only STATUS and don't dance at reset,
+  with no walks and five settings of depth and budget. Every route, transition, promise of
+  exactness, walkthrough's state and "Nothing up to N writes" was true of the wiring.
+- 20,000 robot files, most with stray bytes, odd spaces, or moved or repeated lines. A separate
+  parser agreed with every refusal, its line number, and a replay on each file that was accepted.
+- The manual's two commands in bash and dash, for over 500 file names that have every allowed byte.
+- 500 drawn sets of options against the builds from before robot files and before rumors. Manuals
+  and replays were the same, and so were saved files since before rumors.
+- Some 30 robot files of other kinds (dials, clocks, stacks, queues, puzzles, a battery that runs
+  down), generated robots of 1, 2 and 10,000 states, and depths of up to 100.
+- Repeated and misspelled options, roundabout paths to the robot's own file, the program piped into
+  itself, a file size limit, an interrupt, and files and folders that change during a run.
+
+### Bug: a puzzle of 720 states and 12 commands takes over a minute and a half
+The robot has six cups in a row, and dances when they're in order. Five writes each swap two
+neighbors, and the other seven do nothing. This may be the same bug as the floor's above, so try a
+cure on both.
+
+    awk 'BEGIN { split("EYES ARMS WHEELS VOICE", r); printf "takes"
+      for (c = 0; c < 12; c++) printf " %s", w[c] = r[1 + c % 4] "=" int(c / 4)
+      n = 1; seen[q[0] = "abcdef"] = 1
+      for (i = 0; i < n; i++) { s = q[i]; printf "\nstate %s %s", s, i ? "0 0 0 0 0" : "3 3 3 3 1"
+        for (c = 0; c < 5; c++) {
+          t = substr(s, 1, c) substr(s, c + 2, 1) substr(s, c + 1, 1) substr(s, c + 3)
+          printf " %s:%s", w[c], t; if (!seen[t]++) q[n++] = t } }
+      print "" }' > cups
+    detective --robot cups
+
+**Right:** a manual in seconds, as SPEC.md asks for several hundred states and a dozen commands.
+
+**What it did:** it took 96 s, with the machine otherwise idle, for a bill of 112 million pokes. The
+manual had all 720 states, but 0 random walks and no systematic test. With `--budget 1000000` it
+still took 68 s.
+
+### Bug (minor): a link that's made during a run lets `--save` replace the robot's own file
+The robot is a wind-up toy of 32 states, which dances after any 31 writes. `out` doesn't exist at
+first, and `--walks` only makes the run last about 10 s.
+
+    awk 'BEGIN { print "takes EYES=0 ARMS=0"; for (s = 0; s < 32; s++)
+      printf "state %d 0 0 0 0 %d EYES=0:%d ARMS=0:%d\n", s, s == 31, (s + 1) % 32, (s + 1) % 32
+      }' > windup
+    cp windup mine
+    detective --robot mine --save out --walks 10000000 & sleep 1; ln -s mine out; wait $!
+
+**Right:** `mine` is left as it was, with an error. NOTES.md's rule 11 and README.md say that a save
+never replaces the robot's own file. The same link is refused if it's there at the start.
+
+**What it did:** it exited with 0 and no error, in three runs out of three. `mine` then held a robot
+of one state that never dances, and its own 32 states were lost.
+
+### For the owner to decide
+1. **Should a walk ever be longer than 30 writes?** Every sequence of 31 writes sets off the dance of
+   `windup`, above, but its manual has 1 state and no dance. The manual admits that it may have
+   missed one, and says to raise `--depth`, `--walks` or `--budget`. None of them helps: it was missed
+   with `--walks 10000000`, and with `--depth 100` at the largest budget, after a billion pokes. A
+   rumor of 31 writes found it at once.
+2. **Should `--save` refuse the file that the manual is going to?** `detective --save m > m` exits
+   with 0 and no error, but `m` has only the saved robot, and the manual is lost. NOTES.md says that
+   a manual that can't be written exits with 1. Running it again with two names gets the manual back.
