@@ -1,57 +1,82 @@
 // The observation table of Angluin's L* algorithm.
 //
 // A row is a sequence from reset, a column is an experiment to run after it, and a cell holds the
-// readings along that experiment. Sequences whose rows are equal are taken to reach the same state.
-// Counterexamples are handled as Rivest and Schapire suggest: each adds one column and no rows, so
-// the states' rows always differ and the table is never inconsistent.
+// readings along that experiment. Sequences whose rows agree are taken to reach the same state.
+// Counterexamples are handled as Rivest and Schapire suggest: each adds at most one column and no
+// rows, so the states' rows always differ and the table is never inconsistent.
+//
+// Every row is filled in the first columns, which are all that most robots need. One whose states
+// hide well may need a column for each, and those are tiebreakers, which are mostly left blank.
 import ./lab { Lab }
 import ./machine { Machine, State }
 import ./notebook { Entry }
 import ./registers { Command, Reading }
+import ./tiebreak { Shortlist, Tiebreakers }
+
+// How many writes a row may spend on the columns that every row has.
+pub data Thrift { common: Size = 1024 }
 
 // `cells` has the sequence's own reading, and then the cells of the first `filled` columns.
 type Row { entry: Entry, cells: List<Reading>, filled: Size = 0 }
 
-pub type Table {
-  pub readonly columns: List<List<Command>> = [],
-  // One row for each state that has been found.
-  states: List<Row>,
-  // For each state in turn, a row for each command that could follow it.
-  successors: List<Row> = [],
+type Successor {
+  row: Row,
+  shortlist: Shortlist,
+  // Where its cells belong in `lookalikes`, once they're all filled.
+  group: Int? = none,
+  // The state that was made of this row, if one was.
+  became: State? = none,
 }
 
-pub fn Table.new(lab: Lab) -> Table { Table { states: [Row.new(lab, notebook.start)] } }
+pub type Table {
+  pub readonly columns: List<List<Command>> = [],
+  common_writes: Size,
+  tiebreakers: Tiebreakers,
+  // One row for each state that has been found.
+  states: List<Row> = [],
+  // For each state in turn, a row for each command that could follow it.
+  successors: List<Successor> = [],
+  // The states, in groups that have the same cells. It's emptied when `columns` grows.
+  lookalikes: List<List<State>> = [],
+  group_with: Map<List<Reading>, Int> = Map(),
+}
+
+pub fn Table.new(edit lab: Lab, thrift: Thrift = Thrift {}) -> Table {
+  var observations = Table { common_writes: thrift.common, tiebreakers: Tiebreakers.new() }
+
+  _ = observations.add_state(edit lab, Row.new(lab, notebook.start))
+  observations
+}
 
 // Fills the table, and makes a state of each successor whose row is new, until there are no more.
 // Returns the machine that the table then describes.
 pub fn Table.conjecture(edit self, edit lab: Lab) -> Machine {
-  var state_with = Map<List<Reading>, State>()
-  for state, edit row in @states {
-    row.fill(edit lab, @columns)
-    state_with[row.cells] = u32(state)
+  if @lookalikes.is_empty() {
+    for state in 0..u32(@states.size) { @enroll(edit lab, state) }
   }
 
   command_count = lab.probe.commands.count
-  var targets = List<State>()
-  while targets.size < @states.size * command_count {
-    at = targets.size
-    if at == @successors.size {
-      entry = lab.step(@states[at / command_count].entry, u8(at % command_count))
-      @successors.push(Row.new(lab, entry))
+  loop {
+    states_before = @states.size
+    var targets = List<State>()
+    while targets.size < @states.size * command_count {
+      at = targets.size
+      if at == @successors.size {
+        entry = lab.step(@states[at / command_count].entry, u8(at % command_count))
+        @successors.push(Successor { row: Row.new(lab, entry), shortlist: Shortlist.new(entry) })
+      }
+
+      targets.push(@target(edit lab, at))
     }
 
-    edit row = @successors[at]
-    row.fill(edit lab, @columns)
-    target = state_with.get_or_insert(row.cells, u32(@states.size))
-    if target == @states.size { @states.push(row) }
-    targets.push(target)
+    // A row with blanks may also agree with a state that was found after its turn.
+    if @states.size == states_before or @tiebreakers.columns.is_empty() {
+      return Machine.new(lab.probe.commands, @states.map(row => row.cells[0]), targets)
+    }
   }
-
-  Machine.new(lab.probe.commands, @states.map(row => row.cells[0]), targets)
 }
 
-// Adds a column that gives the next conjecture at least one more state than `machine`, which has
-// to be the latest.
+// Gives the next conjecture more states than `machine`, which has to be the latest.
 //
 // Swap the first part of the counterexample for the table's own way to the state that the machine
 // says it reaches. Swapping nothing gives the robot's answer, and swapping everything gives the
@@ -69,7 +94,61 @@ pub fn Table.refine(edit self, edit lab: Lab, machine: Machine, counterexample: 
     if lab.reading(entry) == truth { unchanged = cut } else { changed = cut }
   }
 
-  @columns.push(copy sequence[changed..])
+  from = machine.run(0, sequence[..unchanged])
+  command = sequence[unchanged]
+  edit mistaken = @successors[Int(from) * machine.commands.count + command].shortlist
+  if @tiebreakers.rule_out(edit lab, edit mistaken, machine.next(from, command)) { return }
+
+  // Columns that have found a state for each of their writes are worth filling, however long.
+  column = copy sequence[changed..]
+  if @columns.sum(common => common.size) + column.size > max(@common_writes, @states.size) {
+    return @tiebreakers.add_column(edit lab, column, edit mistaken)
+  }
+
+  @columns.push(column)
+  @lookalikes.clear()
+  @group_with.clear()
+  for edit successor in @successors {
+    successor.group = none
+    successor.shortlist.restart()
+  }
+}
+
+// Returns the state that a successor is taken for, which is a new one if it agrees with none.
+fn Table.target(edit self, edit lab: Lab, at: Int) -> State {
+  if @successors[at].became is some(state) { return state }
+  group = @successors[at].group else {
+    @successors[at].row.fill(edit lab, @columns)
+    @group_of(@successors[at].row.cells)
+  }
+
+  @successors[at].group = group
+  @tiebreakers.choose(edit lab, edit @successors[at].shortlist, @lookalikes[group]) else {
+    state = @add_state(edit lab, @successors[at].row)
+    @successors[at].became = state
+    state
+  }
+}
+
+fn Table.add_state(edit self, edit lab: Lab, take row: Row) -> State {
+  state = u32(@states.size)
+  @tiebreakers.add_state(edit lab, row.entry)
+  @states.push(row)
+  @enroll(edit lab, state)
+  state
+}
+
+// Fills a state's row, and puts it with its lookalikes.
+fn Table.enroll(edit self, edit lab: Lab, state: State) {
+  @states[state].fill(edit lab, @columns)
+  group = @group_of(@states[state].cells)
+  @lookalikes[group].push(state)
+}
+
+fn Table.group_of(edit self, cells: List<Reading>) -> Int {
+  group = @group_with.get_or_insert(cells, @lookalikes.size)
+  if group == @lookalikes.size { @lookalikes.push([]) }
+  group
 }
 
 fn Row.new(lab: Lab, entry: Entry) -> Row { Row { entry, cells: [lab.reading(entry)] } }

@@ -101,7 +101,7 @@ pub fn investigate(commands: CommandSet, effort: Effort, rumors: [Rumor] = []) -
   claim before Probe.attach(taken) { taken == commands }
 
   var lab = Lab.open(commands), rng = random.new(walk_seed), conjectures = List<Size>()
-  var observations = Table.new(lab)
+  var observations = Table.new(edit lab)
   loop {
     machine = observations.conjecture(edit lab)
     conjectures.push(machine.state_count())

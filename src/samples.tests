@@ -19,6 +19,22 @@ pub fn combination_lock(length: Int) -> Machine {
   )
 }
 
+// Roams a floor whose edges wrap around, and dances on its home square. Four of its eight commands
+// move it.
+pub fn floor(width: Int, height: Int) -> Machine {
+  moves = [(1, 0), (width - 1, 0), (0, 1), (0, height - 1), (0, 0), (0, 0), (0, 0), (0, 0)]
+  squares = List.filled_by(width * height, at => (at % width, at / width))
+  Machine.new(
+    CommandSet.first(8),
+    squares.map(square => if square == (0, 0) { dancing() } else { eyes(0) }),
+    squares.flat_map(
+      ((x, y)) => moves.map(
+        ((right, down)) => u32((x + right) % width + (y + down) % height * width)
+      )
+    ),
+  )
+}
+
 // The plan of any machine with up to 8 states and 3 commands. There are only three readings, so
 // many states look alike, and some may be duplicates or out of reach.
 pub data Sketch {

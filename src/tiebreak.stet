@@ -1,0 +1,124 @@
+// The table's later columns. Every state is tried in all of them, but any other row only in those
+// that help to choose among the states that it looks like.
+import ./lab { Lab }
+import ./machine { State }
+import ./notebook { Entry }
+import ./registers { Command, Reading }
+
+// Each new reading along an experiment, with the position of the write that brought it.
+type Changes = List<(Int, Reading)>
+
+// A number that stands for some Changes, so that cells are small and quick to compare.
+type Answer = u32
+
+// A state's answer in each column.
+type Profile { entry: Entry, answers: List<Answer> = [] }
+
+pub type Tiebreakers {
+  pub readonly columns: List<List<Command>> = [],
+  // The columns' positions, ending with the one that was last added or last settled a row. Rows
+  // that come together tend to lead to the same few states.
+  by_last_use: List<Int> = [],
+  profiles: List<Profile> = [],
+  answer_for: Map<Changes, Answer> = Map(),
+}
+
+// The states that a row could still be, of the first `compared` that it looks like.
+pub type Shortlist {
+  entry: Entry,
+  answers: List<(Int, Answer)> = [],
+  candidates: List<State> = [],
+  compared: Size = 0,
+}
+
+pub fn Shortlist.new(entry: Entry) -> Shortlist { Shortlist { entry } }
+
+// Forgets which states the row looked like, but not its answers.
+pub fn Shortlist.restart(edit self) {
+  @candidates.clear()
+  @compared = 0
+}
+
+pub fn Tiebreakers.new() -> Tiebreakers { Tiebreakers {} }
+
+// States are added in the order of their numbers.
+pub fn Tiebreakers.add_state(edit self, edit lab: Lab, entry: Entry) {
+  @profiles.push(Profile { entry })
+  @fill(edit lab, @profiles.size - 1)
+}
+
+// Adds a column that tells a row from the state that it was taken for.
+pub fn Tiebreakers.add_column(
+  edit self,
+  edit lab: Lab,
+  take column: List<Command>,
+  edit row: Shortlist,
+) {
+  @by_last_use.push(@columns.size)
+  @columns.push(column)
+  for state in 0..@profiles.size { @fill(edit lab, state) }
+  @ask(edit lab, edit row, @columns.size - 1)
+}
+
+// Returns the state that a row is taken for, or none if it differs from all of `lookalikes`. Until
+// the row is restarted, that list may only grow.
+pub fn Tiebreakers.choose(
+  edit self,
+  edit lab: Lab,
+  edit row: Shortlist,
+  lookalikes: [State],
+) -> State? {
+  for state in lookalikes[row.compared..] {
+    if row.answers.all(((column, answer)) => @profiles[state].answers[column] == answer) {
+      row.candidates.push(state)
+    }
+  }
+
+  row.compared = lookalikes.size
+  for rank in reverse 0..@columns.size {
+    if row.candidates.size <= 1 { break }
+    column = @by_last_use[rank]
+    first = @profiles[row.candidates[0]].answers[column]
+    if row.candidates.all(state => @profiles[state].answers[column] == first) { continue }
+    @ask(edit lab, edit row, column)
+    if row.candidates.size == 1 { @by_last_use.push(@by_last_use.remove(rank)) }
+  }
+
+  row.candidates.first()
+}
+
+// Tries a row in every column, and returns whether one tells it from the state that it was taken
+// for.
+pub fn Tiebreakers.rule_out(
+  edit self,
+  edit lab: Lab,
+  edit row: Shortlist,
+  taken_for: State,
+) -> Bool {
+  for column in 0..@columns.size { @ask(edit lab, edit row, column) }
+  not row.candidates.has(taken_for)
+}
+
+fn Tiebreakers.ask(edit self, edit lab: Lab, edit row: Shortlist, column: Int) {
+  answer = @answer(edit lab, row.entry, column)
+  row.answers.push((column, answer))
+  row.candidates.retain(state => @profiles[state].answers[column] == answer)
+}
+
+fn Tiebreakers.fill(edit self, edit lab: Lab, state: Int) {
+  for column in @profiles[state].answers.size..@columns.size {
+    answer = @answer(edit lab, @profiles[state].entry, column)
+    @profiles[state].answers.push(answer)
+  }
+}
+
+fn Tiebreakers.answer(edit self, edit lab: Lab, from: Entry, column: Int) -> Answer {
+  var changes: Changes = [], entry = from
+  for at, command in @columns[column] {
+    before = lab.reading(entry)
+    entry = lab.step(entry, command)
+    if lab.reading(entry) != before { changes.push((at, lab.reading(entry))) }
+  }
+
+  @answer_for.get_or_insert(changes, u32(@answer_for.size))
+}
