@@ -26,6 +26,8 @@ type Successor {
   group: Int? = none,
   // The state that was made of this row, if one was.
   became: State? = none,
+  // The state whose way out it was last seen to follow.
+  confirmed_as: State? = none,
 }
 
 pub type Table {
@@ -74,6 +76,29 @@ pub fn Table.conjecture(edit self, edit lab: Lab) -> Machine {
       return Machine.new(lab.probe.commands, @states.map(row => row.cells[0]), targets)
     }
   }
+}
+
+// Returns an observation that refutes `machine`, which has to be the latest, if one turns up
+// cheaply.
+//
+// A row with blanks may be taken for a state only because it showed nothing. So it's sent that
+// state's way out, which has to show something. An attack would find the same mistakes, but each
+// would cost an audit of the notebook and a new round of tests.
+pub fn Table.cross_check(edit self, edit lab: Lab, machine: Machine) -> Entry? {
+  if @tiebreakers.columns.is_empty() { return none }
+  ways_out = machine.ways_out()
+  for at, edit successor in @successors {
+    target = machine.next(u32(at / machine.commands.count), u8(at % machine.commands.count))
+    var entry = successor.row.entry, state = target
+    while successor.confirmed_as != target and ways_out[state] is some(command) {
+      entry = lab.step(entry, command)
+      state = machine.next(state, command)
+      if lab.reading(entry) != machine.reading(state) { return entry }
+      if machine.reading(state) != machine.reading(target) { successor.confirmed_as = target }
+    }
+  }
+
+  none
 }
 
 // Gives the next conjecture more states than `machine`, which has to be the latest.

@@ -56,3 +56,26 @@ test "tiebreakers learn a floor for less than half the resets of a full table" {
   full = bill_for(floor(12, 12), Thrift { common: 1_000_000 })
   expect 2 * sparse.resets < full.resets
 }
+
+test "cross-checks find the whole of a floor, once there's a tiebreaker" {
+  wiring = floor(9, 7)
+  with Bus = Robot.new(wiring) {
+    var lab = Lab.open(wiring.commands)
+    var observations = Table.new(edit lab, Thrift { common: 0 })
+    var machine = observations.conjecture(edit lab)
+    while difference(machine, wiring) is some(sequence) {
+      counterexample = if observations.tiebreakers.columns.is_empty() {
+        expect observations.cross_check(edit lab, machine) is none
+        lab.follow(notebook.start, sequence)
+      } else {
+        observations.cross_check(edit lab, machine) else panic("the cross-check found nothing")
+      }
+
+      observations.refine(edit lab, machine, counterexample)
+      machine = observations.conjecture(edit lab)
+    }
+
+    expect observations.tiebreakers.columns.size > 10
+    expect observations.cross_check(edit lab, machine) is none
+  }
+}

@@ -105,6 +105,11 @@ pub fn investigate(commands: CommandSet, effort: Effort, rumors: [Rumor] = []) -
   loop {
     machine = observations.conjecture(edit lab)
     conjectures.push(machine.state_count())
+    if observations.cross_check(edit lab, machine) is some(entry) {
+      observations.refine(edit lab, machine, entry)
+      continue
+    }
+
     (coverage, verdicts) = examine(
       edit lab,
       edit rng,

@@ -2,7 +2,7 @@ import ./fingerprints
 import ./probe { Bill }
 import ./robot { Model, Robot }
 import ./samples {
-  Gossip, Sketch, all_sequences, combination_lock, difference, eyes, has_twins, rumors_about,
+  Gossip, Sketch, all_sequences, combination_lock, difference, eyes, floor, has_twins, rumors_about,
 }
 import ./spy { Spy }
 
@@ -36,6 +36,20 @@ test "the machine reproduces all that the robot showed, and nothing was paid for
   }
 
   expect not has_twins(machine) and machine.routes().size == machine.state_count()
+  expect spy.saw_no_waste()
+  expect findings.lab.bill() == Bill { resets: spy.runs.size, pokes: spy.runs.sum(run => run.size) }
+}
+
+// A sketch is too small to fill the table's first columns.
+test "a table with tiebreakers outlasts the budget, and pays for nothing twice" {
+  wiring = floor(14, 14)
+  var spy = Spy { wiring }
+  findings = with Bus = edit spy {
+    investigate(wiring.commands, effort(walks: 100, budget: 1_000_000))
+  }
+
+  expect findings.conjectures.size > 150 and findings.coverage.depth is none
+  expect difference(findings.machine, wiring) is none
   expect spy.saw_no_waste()
   expect findings.lab.bill() == Bill { resets: spy.runs.size, pokes: spy.runs.sum(run => run.size) }
 }

@@ -160,3 +160,30 @@ pub fn Machine.dance(self) -> Route? {
 
   @routes().first_where(route => @reading(route.state).is_dancing())
 }
+
+// Returns, for each state, the first command of a shortest way to another reading, if there's one.
+pub fn Machine.ways_out(self) -> List<Command?> {
+  var ways: List<Command?> = List.filled(@state_count(), none), queue = Deque<State>()
+  var ways_in = List.filled_by(@state_count(), _ => List<(State, Command)>())
+  for from in 0..u32(@state_count()) {
+    for command in 0..u8(@commands.count) {
+      to = @next(from, command)
+      if @reading(to) == @reading(from) {
+        ways_in[to].push((from, command))
+      } else if ways[from] is none {
+        ways[from] = command
+        queue.push_back(from)
+      }
+    }
+  }
+
+  while queue.pop_front() is some(to) {
+    for (from, command) in ways_in[to] {
+      if ways[from] is not none { continue }
+      ways[from] = command
+      queue.push_back(from)
+    }
+  }
+
+  ways
+}

@@ -24,3 +24,22 @@ test "routes and the dance are as short as trying every sequence finds" (sketch:
 
   expect machine.dance().map(route => Int(route.sequence.size)) == dance_length
 }
+
+test "the ways out lead to another reading as soon as any sequence does" (sketch: Sketch) {
+  machine = sketch.machine()
+  ways = machine.ways_out()
+  sequences = all_sequences(machine.commands.count, machine.state_count() - 1)
+  for from in 0..u32(machine.state_count()) {
+    shortest = sequences.first_where(
+      writes => machine.reading(machine.run(from, writes)) != machine.reading(from)
+    )
+    expect (ways[from] is none) == (shortest is none)
+    writes = shortest else continue
+    var state = from
+    for _ in writes {
+      state = machine.next(state, ways[state] else panic("the way ends too soon"))
+    }
+
+    expect machine.reading(state) != machine.reading(from)
+  }
+}
