@@ -37,6 +37,22 @@ cups() {
     }'
 }
 
+# lock LENGTH SEED resets|ignores|slips|jams. The last word is what it does on a wrong write, where
+# one that slips loses one right write. The writes that open it go in ./code.
+lock() {
+  awk -v n="$1" -v x="$2" -v wrong="$3" "$writes"'
+    BEGIN {
+      for (s = 0; s < n; s++) {
+        x = x * 75 % 65537; k = x % 12; printf "%s ", w[k] > "code"
+        back = wrong == "ignores" ? s : wrong == "slips" ? s - (s > 0) : wrong == "jams" ? n + 1 : 0
+        printf "\nstate s%d 0 0 0 0 0", s
+        for (c = 0; c < 12; c++) printf " %s:s%d", w[c], c == k ? s + 1 : back
+      }
+      print "\nstate s" n " 3 3 3 3 1"
+      if (wrong == "jams") print "state s" n + 1 " 0 0 0 0 0"
+    }'
+}
+
 # Fails unless no sequence tells the robots in two files apart.
 behave_alike() {
   awk '
@@ -68,7 +84,8 @@ learns() {
   timeout "$seconds" "$PROGRAM" --robot robot --save learned "$@" > manual ||
     { echo "no manual within $seconds s"; exit 1; }
   observations=$(sed -n 's/.*reproduce all \(.*\) observations.*/\1/p' manual | tr -d ,)
-  test "$observations" -le $((gigabytes * 45000000))
+  test "$observations" -le $((gigabytes * 45000000)) ||
+    { echo "$observations observations don't fit in $gigabytes GB"; exit 1; }
   grep -q "found $(grep -c '^state' robot) states" manual
   behave_alike robot learned
   dance=$(sed -n "s/.*--replay '\(.*\)'/\1/p" manual)
