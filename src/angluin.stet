@@ -13,8 +13,8 @@ import ./notebook { Entry }
 import ./registers { Command, Reading }
 import ./tiebreak { Shortlist, Tiebreakers }
 
-// How many writes a row may spend on the columns that every row has.
-pub data Thrift { common: Size = 1024 }
+// How many writes a row may spend on the columns that every row has, and at first on tiebreakers.
+pub data Thrift { common: Size = 1024, tiebreaks: Size = 4096 }
 
 // `cells` has the sequence's own reading, and then the cells of the first `filled` columns.
 type Row { entry: Entry, cells: List<Reading>, filled: Size = 0 }
@@ -44,7 +44,10 @@ pub type Table {
 }
 
 pub fn Table.new(edit lab: Lab, thrift: Thrift = Thrift {}) -> Table {
-  var observations = Table { common_writes: thrift.common, tiebreakers: Tiebreakers.new() }
+  var observations = Table {
+    common_writes: thrift.common,
+    tiebreakers: Tiebreakers.new(thrift.tiebreaks),
+  }
 
   _ = observations.add_state(edit lab, Row.new(lab, notebook.start))
   observations
@@ -101,7 +104,8 @@ pub fn Table.cross_check(edit self, edit lab: Lab, machine: Machine) -> Entry? {
   none
 }
 
-// Gives the next conjecture more states than `machine`, which has to be the latest.
+// Gives the next conjecture more states than `machine`, which has to be the latest, or else
+// corrects a transition that was only a guess.
 //
 // Swap the first part of the counterexample for the table's own way to the state that the machine
 // says it reaches. Swapping nothing gives the robot's answer, and swapping everything gives the

@@ -1,7 +1,8 @@
+import random
 import ./probe { Bill }
 import ./registers { Bus, CommandSet }
 import ./robot { Robot }
-import ./samples { Sketch, combination_lock, difference, floor }
+import ./samples { Sketch, combination_lock, dancing, difference, eyes, floor }
 
 type Few = Int where 0 <= it <= 12
 
@@ -78,4 +79,71 @@ test "cross-checks find the whole of a floor, once there's a tiebreaker" {
     expect observations.tiebreakers.columns.size > 10
     expect observations.cross_check(edit lab, machine) is none
   }
+}
+
+// Opens to a random code. Each wrong write leads to a random earlier state if it's `fickle`, and
+// otherwise to the first.
+fn random_lock(length: Int, seed: u64, fickle: Bool) -> Machine {
+  var rng = random.new(seed), targets = List<State>()
+  for state in 0..length {
+    right = rng.below(4)
+    for command in 0..4 {
+      targets.push(
+        u32(if command == right { state + 1 } else if fickle { rng.below(state + 1) } else { 0 })
+      )
+    }
+  }
+
+  targets.grow_by(4, u32(length))
+  Machine.new(CommandSet.first(4), List.filled(length, eyes(0)) + [dancing()], targets)
+}
+
+test "however little a row may spend, each counterexample adds a state or ends a guess" (
+  length: Few,
+  seed: u64,
+  common: Few,
+  tiebreaks: Few,
+) {
+  wiring = random_lock(length + 6, seed, fickle: true)
+  with Bus = Robot.new(wiring) {
+    var lab = Lab.open(wiring.commands)
+    var observations = Table.new(edit lab, Thrift { common, tiebreaks })
+    var machine = observations.conjecture(edit lab)
+    var corrected = Set<(Int, State, Command)>()
+    while difference(machine, wiring) is some(sequence) {
+      counterexample =
+        observations.cross_check(edit lab, machine) else lab.follow(notebook.start, sequence)
+      observations.refine(edit lab, machine, counterexample)
+      previous = copy machine
+      machine = observations.conjecture(edit lab)
+      expect previous.state_count() <= machine.state_count() <= wiring.state_count()
+      expect machine.routes().size == machine.state_count()
+      if machine.state_count() > previous.state_count() { continue }
+
+      // With the same states, it can't go round in circles.
+      before = corrected.size
+      for state in 0..u32(machine.state_count()) {
+        for command in 0..u8(machine.commands.count) {
+          if machine.next(state, command) != previous.next(state, command) {
+            corrected.add((machine.state_count(), state, command))
+          }
+        }
+      }
+
+      expect corrected.size > before
+    }
+  }
+}
+
+test "guesses learn a lock for less than half the pokes of trying every tiebreaker" {
+  lock = random_lock(60, 1, fickle: false)
+  guessing = bill_for(lock, Thrift { common: 0, tiebreaks: 100 })
+  searching = bill_for(lock, Thrift { common: 0, tiebreaks: 1_000_000 })
+  expect 2 * guessing.pokes < searching.pokes
+}
+
+test "a lock is learned exactly, and for no more than a full table, even if most guesses are wrong" {
+  lock = random_lock(60, 1, fickle: true)
+  guessing = bill_for(lock, Thrift { common: 0, tiebreaks: each(0, 100) })
+  expect guessing.pokes < bill_for(lock, Thrift { common: 1_000_000 }).pokes
 }

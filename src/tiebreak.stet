@@ -10,9 +10,10 @@ type Changes = List<(Int, Reading)>
 
 // A number that stands for some Changes, so that cells are small and quick to compare.
 type Answer = u32
+const no_change: Answer = 0
 
-// A state's answer in each column.
-type Profile { entry: Entry, answers: List<Answer> = [] }
+// A state's answer in each column, and how many of those showed a change.
+type Profile { entry: Entry, answers: List<Answer> = [], eventful: Size = 0 }
 
 pub type Tiebreakers {
   pub readonly columns: List<List<Command>> = [],
@@ -20,7 +21,10 @@ pub type Tiebreakers {
   // that come together tend to lead to the same few states.
   by_last_use: List<Int> = [],
   profiles: List<Profile> = [],
-  answer_for: Map<Changes, Answer> = Map(),
+  answer_for: Map<Changes, Answer> = Map.of_pairs([([], no_change)]),
+  // How many writes a row may spend on choosing. Where a wrong write shows nothing, as in a lock,
+  // each column rules out just one state, and trying them all would cost the cube of its length.
+  allowance: Size,
 }
 
 // The states that a row could still be, of the first `compared` that it looks like.
@@ -29,6 +33,7 @@ pub type Shortlist {
   answers: List<(Int, Answer)> = [],
   candidates: List<State> = [],
   compared: Size = 0,
+  spent: Size = 0,
 }
 
 pub fn Shortlist.new(entry: Entry) -> Shortlist { Shortlist { entry } }
@@ -39,7 +44,7 @@ pub fn Shortlist.restart(edit self) {
   @compared = 0
 }
 
-pub fn Tiebreakers.new() -> Tiebreakers { Tiebreakers {} }
+pub fn Tiebreakers.new(allowance: Size) -> Tiebreakers { Tiebreakers { allowance } }
 
 // States are added in the order of their numbers.
 pub fn Tiebreakers.add_state(edit self, edit lab: Lab, entry: Entry) {
@@ -76,15 +81,17 @@ pub fn Tiebreakers.choose(
 
   row.compared = lookalikes.size
   for rank in reverse 0..@columns.size {
-    if row.candidates.size <= 1 { break }
+    if row.candidates.size <= 1 or row.spent >= @allowance { break }
     column = @by_last_use[rank]
     first = @profiles[row.candidates[0]].answers[column]
     if row.candidates.all(state => @profiles[state].answers[column] == first) { continue }
     @ask(edit lab, edit row, column)
+    row.spent += @columns[column].size
     if row.candidates.size == 1 { @by_last_use.push(@by_last_use.remove(rank)) }
   }
 
-  row.candidates.first()
+  // If several are left, the row has shown little, so the best guess is the state that shows least.
+  row.candidates.min_by(state => @profiles[state].eventful)
 }
 
 // Tries a row in every column, and returns whether one tells it from the state that it was taken
@@ -96,7 +103,11 @@ pub fn Tiebreakers.rule_out(
   taken_for: State,
 ) -> Bool {
   for column in 0..@columns.size { @ask(edit lab, edit row, column) }
-  not row.candidates.has(taken_for)
+  if row.candidates.has(taken_for) { return false }
+
+  // A wrong guess is dear, so many of them bring back the whole search, but a few odd ones don't.
+  if not row.candidates.is_empty() { @allowance += @allowance / 16 }
+  true
 }
 
 fn Tiebreakers.ask(edit self, edit lab: Lab, edit row: Shortlist, column: Int) {
@@ -109,6 +120,7 @@ fn Tiebreakers.fill(edit self, edit lab: Lab, state: Int) {
   for column in @profiles[state].answers.size..@columns.size {
     answer = @answer(edit lab, @profiles[state].entry, column)
     @profiles[state].answers.push(answer)
+    if answer != no_change { @profiles[state].eventful += 1 }
   }
 }
 
