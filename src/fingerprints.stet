@@ -43,7 +43,7 @@ pub fn of_states(machine: Machine) -> List<Fingerprint> {
 
   var fingerprints = List.filled_by(machine.state_count(), _ => List<List<Command>>())
   everyone = List.filled_by(machine.state_count(), at => Suspect { state: u32(at), now: u32(at) })
-  var pending = Lineup { suspects: everyone }.split(machine)
+  var pending = Lineup { suspects: everyone }.split(machine), steps = Steps()
   while pending.pop() is some(lineup) {
     invariant every waiting in pending { waiting.is_current(machine) }
     invariant is_on_track(machine, fingerprints, pending)
@@ -53,7 +53,7 @@ pub fn of_states(machine: Machine) -> List<Fingerprint> {
     first = lineup.suspects[0]
     if lineup.suspects.first_where(other => other.now != first.now) is some(rival) {
       // The same two are picked again until they're split, and each step brings that closer.
-      command = step_apart(machine, first.now, rival.now)
+      command = step_apart(machine, edit steps, first.now, rival.now)
       advanced = lineup.advance(machine, command)
       groups = advanced.split(machine)
       proof split_keeps_track(machine, fingerprints, pending, lineup, advanced, groups)
@@ -104,18 +104,33 @@ fn Lineup.split(self, machine: Machine) -> List<Lineup> {
     .map((_, suspects) => Lineup { suspects, experiment: @experiment })
 }
 
-// Returns the first command of a shortest sequence after which two states read differently.
-fn step_apart(machine: Machine, a: State, b: State) -> Command {
-  var queue = Deque<(State, State, Command?)>(), seen = Set.of([(a, b)])
-  queue.push_back((a, b, none))
-  while queue.pop_front() is some((from_a, from_b, first)) {
+type Pair = (State, State)
+
+// For two states, the first command of a shortest sequence after which they read differently.
+type Steps = Map<Pair, Command>
+
+// Returns that command. A search notes its whole sequence, since the rest is asked for next.
+fn step_apart(machine: Machine, edit steps: Steps, a: State, b: State) -> Command {
+  if steps.get((a, b)) is some(command) { return command }
+
+  var queue = Deque<Pair>(), came_from = Map<Pair, (Pair, Command)?>()
+  queue.push_back((a, b))
+  came_from[(a, b)] = none
+  while queue.pop_front() is some(from) {
     for number in 0..machine.commands.count {
       command = u8(number)
-      (to_a, to_b) = (machine.next(from_a, command), machine.next(from_b, command))
-      if machine.reading(to_a) != machine.reading(to_b) { return first else command }
-      if to_a == to_b or seen.has((to_a, to_b)) { continue }
-      seen.add((to_a, to_b))
-      queue.push_back((to_a, to_b, first else command))
+      to = (machine.next(from.0, command), machine.next(from.1, command))
+      if machine.reading(to.0) != machine.reading(to.1) {
+        var last = (from, command)
+        loop {
+          steps[last.0] = last.1
+          last = came_from[last.0] else return last.1
+        }
+      }
+
+      if to.0 == to.1 or came_from.has(to) { continue }
+      came_from[to] = (from, command)
+      queue.push_back(to)
     }
   }
 
