@@ -34,6 +34,28 @@ save_failed() {
   cmp manual ../expected
 }
 
-during 'ln -s ../mine d/out'
-cmp mine ../windup
-save_failed
+# Each of these makes d/out lead to the file $f.
+ways='ln -s ../$f d/out
+ln $f d/out
+ln -s $PWD/$f step; ln -s ../step d/out
+mkdir e; ln -s ../$f e/out; rmdir d; ln -s e d
+mv $f d/out; ln -s d/out $f
+mv $f moved; ln -s ../moved d/out'
+
+# The robot's file is the one that was read, wherever it is now, and any that has taken its name.
+f=mine
+echo "$ways
+mv mine d/out
+cp mine edited; mv edited mine; ln -s ../mine d/out" | while read -r change; do
+  during "$change"
+  cmp d/out ../windup
+  save_failed
+done
+
+# Other changes don't stand in the way.
+for change in 'cp mine other; ln -s ../other d/out' 'cp mine d/out' 'mv mine moved' 'rm mine'; do
+  during "$change"
+  test "$code" = 0
+  test "$(grep -c '^state' d/out)" = 1
+  cmp manual ../expected
+done
