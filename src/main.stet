@@ -94,10 +94,23 @@ fn run(subject: Subject, options: Options) -> Output uses nothing {
   }
 }
 
-fn would_replace_robot(options: Options) -> Bool {
-  options.robot is some(source)
-    and options.save is some(target)
-    and io.is_same_file(source.path(), target.path())
+// A file that a save mustn't replace.
+table Precious | name: Str {
+  robot        | "the robot's own file"
+}
+
+fn is_at(file: io.Stat, path: Path) -> Bool {
+  io.stat(path) is some(there) and there.is_same_file(file)
+}
+
+// Returns what a save would cost if it were made now. `robot_read` is the robot's file as it was at
+// the start, since it may have been moved.
+fn at_stake(options: Options, robot_read: io.Stat?) -> Precious? {
+  target = try options.save
+  replaced = try io.stat(target.path())
+  if robot_read is some(original) and original.is_same_file(replaced) { return :robot }
+  if options.robot is some(source) and is_at(replaced, source.path()) { return :robot }
+  none
 }
 
 // Returns the exit code.
@@ -115,22 +128,28 @@ fn print(text: Str) -> u8 {
 }
 
 fn main() -> u8 {
-  // The only change to a file is one whole replacement, and it's not of the robot's own.
-  claim never uses files except [io.read, io.is_same_file, io.save]
+  // The only change to a file is one whole replacement, and what it would cost is looked at
+  // once the investigation is over.
+  claim never uses files except [io.read, io.stat, io.save]
   claim io.save.calls.size <= 1
-  claim before io.save(_, _, _) { io.read never called or io.is_same_file returned false }
+  claim before io.save(_, _, _) {
+    run called and after run(_, _) returned _ { last at_stake returned none }
+  }
 
   options = cli.read<Options>("detective") catch e { return cli.report(e) }
 
-  // If there's no telling whether it's the robot's own file, it isn't saved.
-  var save_error: io.Error? = none
-  is_own_file = would_replace_robot(options) catch e {
-    save_error = e
-    false
-  }
+  // If there's no telling what a save would cost, there's no save.
+  var save_error: Text? = none, robot_read: io.Stat? = none
+  {
+    if options.save is not none and options.robot is some(file) {
+      robot_read = io.stat(file.path())
+    }
 
-  if is_own_file {
-    return io.report(2, "detective: --save names the robot's own file")
+    if at_stake(options, robot_read) is some(precious) {
+      return io.report(2, "detective: --save names {unquoted_line(precious.name)}")
+    }
+  } catch e {
+    save_error = e.unquoted()
   }
 
   subject = if options.robot is some(file) {
@@ -152,12 +171,20 @@ fn main() -> u8 {
   // The file doesn't wait on the manual's reader, and its error doesn't scroll away above the
   // manual.
   if options.save is some(file) and output.learned is some(text) and save_error is none {
-    io.save(file.path(), text) catch e { save_error = e }
+    {
+      if at_stake(options, robot_read) is some(precious) {
+        save_error = "{file.text()}: it's now {precious.name}"
+      } else {
+        io.save(file.path(), text)
+      }
+    } catch e {
+      save_error = e.unquoted()
+    }
   }
 
   code = print(output.printed)
-  if save_error is some(e) {
-    return io.report(1, "detective: the machine wasn't saved: {unquoted_line(e.unquoted())}")
+  if save_error is some(reason) {
+    return io.report(1, "detective: the machine wasn't saved: {unquoted_line(reason)}")
   }
 
   code

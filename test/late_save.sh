@@ -7,17 +7,17 @@ awk 'BEGIN { print "takes EYES=0 ARMS=0"; for (s = 0; s < 32; s++)
   printf "state %d 0 0 0 0 %d EYES=0:%d ARMS=0:%d\n", s, s == 31, (s + 1) % 32, (s + 1) % 32 }' > windup
 top=$PWD
 cp windup mine
-"$PROGRAM" --robot mine --walks 1000000 > expected
+"$PROGRAM" --robot mine --walks 250000 > expected
 
 # during CHANGE. In a new folder, runs that command while the detective is at its walks, which is
-# when it has grown to 30 MB. It's saving to d/out, and its exit code is left in $code.
+# when it has grown to 10 MB. It's saving to d/out, and its exit code is left in $code.
 during() {
   echo "during the run: $1"
   cd "$(mktemp -d "$top/run.XXXXXX")"
   cp ../windup mine
   mkdir d
-  "$PROGRAM" --robot mine --walks 1000000 --save d/out > manual 2> err &
-  while [ "$(awk '$1 == "VmRSS:" { print ($2 < 30000) }' /proc/$!/status)" = 1 ]; do sleep 0.01; done
+  "$PROGRAM" --robot mine --walks 250000 --save d/out > manual 2> err &
+  while [ "$(awk '$1 == "VmRSS:" { print ($2 < 10000) }' /proc/$!/status)" = 1 ]; do sleep 0.01; done
   kill -STOP $!
   is_early=true
   if [ -s manual ] || [ -e d/out ]; then is_early=false; fi
