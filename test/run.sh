@@ -50,3 +50,10 @@ test -s big
   head -n 1 > /dev/null
 test "$(cat code)" = 1
 grep -q missing/big err
+
+# --save doesn't replace the file that the manual is going to.
+code=0
+"$PROGRAM" --save m > m 2> err || code=$?
+test "$code" = 2
+test ! -s m
+grep -q ': m$' err
