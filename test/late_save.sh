@@ -28,10 +28,11 @@ during() {
   $is_early
 }
 
+# The manual has to be in the file that's given.
 save_failed() {
   test "$code" = 1
   grep -q "wasn't saved: d/out: " err
-  cmp manual ../expected
+  cmp "$1" ../expected
 }
 
 # Each of these makes d/out lead to the file $f.
@@ -49,7 +50,13 @@ mv mine d/out
 cp mine edited; mv edited mine; ln -s ../mine d/out" | while read -r change; do
   during "$change"
   cmp d/out ../windup
-  save_failed
+  save_failed manual
+done
+
+f=manual
+echo "$ways" | while read -r change; do
+  during "$change"
+  save_failed d/out
 done
 
 # Other changes don't stand in the way.
