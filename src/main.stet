@@ -97,19 +97,31 @@ fn run(subject: Subject, options: Options) -> Output uses nothing {
 // A file that a save mustn't replace.
 table Precious | name: Str {
   robot        | "the robot's own file"
+  manual       | "the file that the manual is going to"
 }
 
 fn is_at(file: io.Stat, path: Path) -> Bool {
   io.stat(path) is some(there) and there.is_same_file(file)
 }
 
+// Whether a save to this path goes to a stream that's already open, and so replaces nothing.
+fn is_stream(path: Str) -> Bool {
+  path.starts_with("/") and match path.split('/').filter(name => name != "" and name != ".")[..] {
+    ["dev", "stdin" | "stdout" | "stderr"] | ["dev", "fd", _] => true
+    else => false
+  }
+}
+
 // Returns what a save would cost if it were made now. `robot_read` is the robot's file as it was at
 // the start, since it may have been moved.
-fn at_stake(options: Options, robot_read: io.Stat?) -> Precious? {
-  target = try options.save
+fn at_stake(target: cli.File, robot_name: cli.File?, robot_read: io.Stat?) -> Precious? {
   replaced = try io.stat(target.path())
   if robot_read is some(original) and original.is_same_file(replaced) { return :robot }
-  if options.robot is some(source) and is_at(replaced, source.path()) { return :robot }
+  if robot_name is some(source) and is_at(replaced, source.path()) { return :robot }
+  if replaced.kind is :file and not is_stream(target.text()) and is_at(replaced, "/dev/stdout") {
+    return :manual
+  }
+
   none
 }
 
@@ -140,16 +152,16 @@ fn main() -> u8 {
 
   // If there's no telling what a save would cost, there's no save.
   var save_error: Text? = none, robot_read: io.Stat? = none
-  {
-    if options.save is not none and options.robot is some(file) {
-      robot_read = io.stat(file.path())
+  if options.save is some(file) {
+    {
+      if options.robot is some(source) { robot_read = io.stat(source.path()) }
+      if at_stake(file, options.robot, robot_read) is some(precious) {
+        which = if precious is :manual { ": {file.text()}" } else { "" }
+        return io.report(2, "detective: --save names {unquoted_line("{precious.name}{which}")}")
+      }
+    } catch e {
+      save_error = e.unquoted()
     }
-
-    if at_stake(options, robot_read) is some(precious) {
-      return io.report(2, "detective: --save names {unquoted_line(precious.name)}")
-    }
-  } catch e {
-    save_error = e.unquoted()
   }
 
   subject = if options.robot is some(file) {
@@ -172,7 +184,7 @@ fn main() -> u8 {
   // manual.
   if options.save is some(file) and output.learned is some(text) and save_error is none {
     {
-      if at_stake(options, robot_read) is some(precious) {
+      if at_stake(file, options.robot, robot_read) is some(precious) {
         save_error = "{file.text()}: it's now {precious.name}"
       } else {
         io.save(file.path(), text)
