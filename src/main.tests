@@ -412,3 +412,50 @@ test "what the manual says of a rumor is what a replay shows" (
   expect manual.cut_text("\nRUMORS\n").1.map(rest => Text(rest.cut_text("\n\nTHE BILL\n").0))
     == if lines.is_empty() { none } else { lines.join("\n") }
 }
+
+const windup_manual: [u8] = embed "golden/windup_manual.txt"
+const windup_rumors: [u8] = embed "golden/windup_rumors.txt"
+const unchecked_manual: [u8] = embed "golden/unchecked_manual.txt"
+const cups_manual: [u8] = embed "golden/cups_manual.txt"
+
+// Returns the file of a toy that dances after any `writes` writes.
+fn windup(writes: Int) -> Text {
+  var file = "takes EYES=0 ARMS=0\n"
+  for state in 0..=writes {
+    next = (state + 1) % (writes + 1)
+    file.add("state {state} 0 0 0 0 {Int(state == writes)} EYES=0:{next} ARMS=0:{next}\n")
+  }
+
+  file
+}
+
+test "a dance that's too long for the walks brings the advice to try a rumor" with scenarios {
+  with_tool(() => {
+    write_file("windup", windup(31))
+    expect run_command("--robot windup") == CommandResult { stdout: windup_manual.utf8_lossy() }
+    thirty = "EYES=0 ARMS=0 ".repeat(15)
+    expect run_command("--robot windup --walks 0 --rumor '{thirty}' --save out")
+      == CommandResult { stdout: windup_rumors.utf8_lossy() }
+    expect run_command("--robot windup --save ./windup")
+      == refusal("--save names the robot's own file")
+    expect run_command("--robot windup --replay '{thirty} EYES=0'").stdout.ends_with(" DANCING\n")
+  })
+}
+
+test "the advice is there even with no walks, but not once there's a dance" with scenarios {
+  with_tool(() => {
+    expect run_command("--seed 3 --states 4 --commands 3 --secret 0 --walks 0 --budget 0")
+      == CommandResult { stdout: unchecked_manual.utf8_lossy() }
+    write_file(
+      "cups",
+      """
+        takes EYES=0 ARMS=0 WHEELS=0 VOICE=0 EYES=1 ARMS=1 WHEELS=1 VOICE=1 EYES=2 ARMS=2 WHEELS=2 VOICE=2
+        state ab 3 3 3 3 1 EYES=0:ba
+        state ba 0 0 0 0 0 EYES=0:ab
+
+        """,
+    )
+    expect run_command("--robot cups --walks 0")
+      == CommandResult { stdout: cups_manual.utf8_lossy() }
+  })
+}

@@ -48,3 +48,4 @@ THE SECRET DANCE
 No dance turned up. Nothing up to 2 writes long sets one off after any route.
 This robot may have no dance, or may hide it deeper.
 To look further, raise --depth, --walks or --budget.
+A walk ends 30 writes after its route, so try any longer sequence with --rumor.
