@@ -372,6 +372,19 @@ test "--rumor refuses a replay" with scenarios {
 
 type Few = Int where 0 <= it <= 2
 
+fn no_options() -> Options {
+  Options {
+    seed: none,
+    states: none,
+    commands: none,
+    secret: none,
+    robot: none,
+    replay: none,
+    rumors: [],
+    save: none,
+  }
+}
+
 // What a person would make of a replay, by looking down its STATUS column.
 fn outcome_in(transcript: Str) -> Text {
   match transcript.lines()[1..].find_where(row => row.words().get(5) == "1") {
@@ -393,17 +406,7 @@ test "what the manual says of a rumor is what a replay shows" (
   rumors = rumors_about(wiring, gossip)
     .filter(writes => not writes.is_empty())
     .map(writes => wiring.commands.sequence_text(writes))
-  plain = Options {
-    seed: none,
-    states: none,
-    commands: none,
-    secret: none,
-    robot: none,
-    replay: none,
-    rumors: [],
-    save: none,
-  }
-
+  plain = no_options()
   manual = run(subject, Options { ..plain, walks, depth, budget, rumors }).printed
   lines = rumors.map(writes => {
     "- '{writes}' {outcome_in(run(subject, Options { ..plain, replay: writes }).printed)}."
@@ -458,4 +461,25 @@ test "the advice is there even with no walks, but not once there's a dance" with
     expect run_command("--robot cups --walks 0")
       == CommandResult { stdout: cups_manual.utf8_lossy() }
   })
+}
+
+type Turns = Int where 1 <= it <= 60
+
+test "whatever the walks miss is longer than the advice says, and following it finds the dance" (
+  writes: Turns,
+  depth: Few,
+) {
+  subject = robot_in_file("windup", windup(writes))
+  options = Options { ..no_options(), walks: 1, depth }
+  manual = run(subject, options).printed
+  if not manual.contains("No dance turned up") {
+    expect writes <= 30
+    return
+  }
+
+  advice = manual.lines().last() else panic("nothing was printed")
+  reach = advice.words().filter_map(word => word.to_int()).first()
+  expect reach is some(longest) and longest < writes and advice.contains("--rumor")
+  followed = run(subject, Options { ..options, rumors: ["ARMS=0 ".repeat(writes)] }).printed
+  expect followed.contains("The shortest known way to set it off takes {writes} writes:")
 }
