@@ -197,6 +197,7 @@ fn no_dance(findings: Findings) -> Text {
     No dance turned up. Nothing up to {count(reach, "write")} long sets one off after any route.
     This robot may have no dance, or may hide it deeper.
     To look further, raise --depth, --walks or --budget.
+    A walk ends {walk_length} writes after its route, so try any longer sequence with --rumor.
 
     """
 }
