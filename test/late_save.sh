@@ -59,8 +59,10 @@ echo "$ways" | while read -r change; do
   save_failed d/out
 done
 
-# Other changes don't stand in the way.
-for change in 'cp mine other; ln -s ../other d/out' 'cp mine d/out' 'mv mine moved' 'rm mine'; do
+# Other changes don't stand in the way. In the last two, many disks would give the new file the inode
+# that the robot's file had.
+for change in 'cp mine other; ln -s ../other d/out' 'cp mine d/out' 'mv mine moved' 'rm mine' \
+  'rm mine; touch d/out' 'cp mine edited; mv edited mine; touch d/out'; do
   during "$change"
   test "$code" = 0
   test "$(grep -c '^state' d/out)" = 1
