@@ -100,6 +100,12 @@ table Precious | name: Str {
   manual       | "the file that the manual is going to"
 }
 
+// While a file is open, it can be recognized wherever it's moved, and no new file gets its inode. A
+// pipe is left alone, as opening it would set its writer off before we're reading.
+fn hold(path: Path) -> io.File? {
+  if io.stat(path) is some(found) and found.kind is :file { io.open(path) } else { none }
+}
+
 fn is_at(file: io.Stat, path: Path) -> Bool {
   io.stat(path) is some(there) and there.is_same_file(file)
 }
@@ -114,9 +120,9 @@ fn is_stream(path: Str) -> Bool {
 
 // Returns what a save would cost if it were made now. `robot_read` is the robot's file as it was at
 // the start, since it may have been moved.
-fn at_stake(target: cli.File, robot_name: cli.File?, robot_read: io.Stat?) -> Precious? {
+fn at_stake(target: cli.File, robot_name: cli.File?, robot_read: io.File?) -> Precious? {
   replaced = try io.stat(target.path())
-  if robot_read is some(original) and original.is_same_file(replaced) { return :robot }
+  if robot_read is some(original) and original.stat().is_same_file(replaced) { return :robot }
   if robot_name is some(source) and is_at(replaced, source.path()) { return :robot }
   if replaced.kind is :file and not is_stream(target.text()) and is_at(replaced, "/dev/stdout") {
     return :manual
@@ -142,7 +148,7 @@ fn print(text: Str) -> u8 {
 fn main() -> u8 {
   // The only change to a file is one whole replacement, and what it would cost is looked at
   // once the investigation is over.
-  claim never uses files except [io.read, io.stat, io.save]
+  claim never uses files except [io.read, io.open, io.stat, io.File.stat, io.save]
   claim io.save.calls.size <= 1
   claim before io.save(_, _, _) {
     run called and after run(_, _) returned _ { last at_stake returned none }
@@ -151,14 +157,15 @@ fn main() -> u8 {
   options = cli.read<Options>("detective") catch e { return cli.report(e) }
 
   // If there's no telling what a save would cost, there's no save.
-  var save_error: Text? = none, robot_read: io.Stat? = none
+  var save_error: Text? = none, robot_read: io.File? = none
   if options.save is some(file) {
     {
-      if options.robot is some(source) { robot_read = io.stat(source.path()) }
       if at_stake(file, options.robot, robot_read) is some(precious) {
         which = if precious is :manual { ": {file.text()}" } else { "" }
         return io.report(2, "detective: --save names {unquoted_line("{precious.name}{which}")}")
       }
+
+      if options.robot is some(source) { robot_read = hold(source.path()) }
     } catch e {
       save_error = e.unquoted()
     }

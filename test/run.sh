@@ -43,6 +43,13 @@ for name in soft hard "$PWD/mine"; do
   cmp mine kept
 done
 
+# A robot may come through a named pipe, even with --save.
+mkfifo pipe
+timeout 20 cp mine pipe &
+timeout 20 "$PROGRAM" --robot pipe --save piped > /dev/null
+wait $!
+test "$(grep -c '^state' piped)" = 1
+
 # A reader that leaves early loses neither the file nor the news that it wasn't saved.
 "$PROGRAM" --states 10000 --depth 0 --save big | head -n 1 > /dev/null
 test -s big
