@@ -19,8 +19,11 @@ None.
 9. Two files whose robots take the same writes and behave alike give the same manual, apart from the
    file's name. State names, order, twins and unreachable states never show.
 10. Every promise that the manual makes about a generated robot holds for a robot from a file.
-11. `--save` replaces a file whole or leaves it untouched, and never replaces the robot's own file.
+11. `--save` replaces a file whole or leaves it untouched, and never costs me the robot's own file or
+    the manual.
 12. What the manual says of a rumor is what `--replay` shows for the same writes.
+13. With default options, a floor of up to 676 squares or up to six cups takes at most 30 s and 3 GB.
+    A lock of up to 500 writes, with those as a rumor, takes at most a minute and 4 GB.
 
 ## Other rules
 - Reading a register is free, so the bill has only resets and pokes. All five registers are read
@@ -33,19 +36,27 @@ None.
   outlast a write. A robot that dances at reset has a dance of 0 writes.
 - Writes rank by value and then register, whatever their order in a file. That settles which of two
   equally short routes is listed.
-- The budget stops only walks and systematic tests, and one that has begun is finished. Filling the
-  table, replaying the manual's routes, telling their states apart and trying rumors always go on, so
-  the bill can be far above the budget. The walks go first, and may use all of it.
+- The budget stops only walks and systematic tests, and one that has begun is finished. Filling and
+  cross-checking the table, replaying the manual's routes, telling their states apart and trying
+  rumors always go on, so the bill can be far above the budget. The walks go first, and may use all
+  of it.
 - The manual counts a depth only if all of its tests were run against the final machine. With
   no depth at all, it warns that a transition may name the wrong state.
 - Finding no dance isn't an error, and exits with 0. A wrong option, or a write in `--replay` or
   `--rumor` that the robot doesn't accept, exits with 2. A manual or a replay that can't be written
   exits with 1, but a closed pipe, as after `| head`, ends the program quietly with 141.
+- A manual with no dance ends by saying how long a walk is, and to try longer sequences with
+  `--rumor`. It does so even if there were no walks, or rumors were given.
 - A robot file that can't be read exits with 1. A malformed one exits with 2, and says
   `detective: FILE:LINE: ` and what's wrong there. Neither prints anything on standard output.
 - `--robot` with `--seed`, `--states`, `--commands` or `--secret` exits with 2, even at their default
   values. So does `--save` with `--replay`, or naming the robot's own file by any path or link.
-- If saving fails, the manual is still printed, with an error that names the file, and exit 1.
+- If saving fails, the manual is still printed, with an error that names the file, and exit 1. It
+  fails, too, if there's no telling which file it would replace.
+- When it's time to save, the robot's own file is both the one that was read, wherever it has been
+  moved, and whichever the `--robot` name now leads to.
+- A save to `/dev/stdin`, `/dev/stdout`, `/dev/stderr` or `/dev/fd/N` replaces nothing, so it may go
+  where the manual does. A link to one of those counts as a link to the file behind it.
 - The manual's commands run as printed in a shell. The file's name is in single quotes if it has
   anything but ASCII letters, digits and `./_-`. A name that begins with a dash gets `./` in front,
   or it would be taken for an option.

@@ -27,7 +27,8 @@ Other things to try (`--help` lists every option):
 
 ## Rumors
 `--rumor WRITES` tries a sequence that's said to set off the dance. Its writes are typed as for
-`--replay`, and it may be given several times, for any robot and with `--save`.
+`--replay`, and it may be given several times, for any robot and with `--save`. A random walk ends 30
+writes after its route, however many `--walks` there are, so this is how to try a longer sequence.
 
     tmp/detective --secret 5 --rumor 'EYES=1 ARMS=0 VOICE=0 ARMS=1 VOICE=2 ARMS=1 WHEELS=2' --rumor arms=2
 
@@ -69,6 +70,15 @@ A saved file names and orders its states by the manual's numbers, and lists the 
 transition table does, without its dots. Its first line is a comment that says up to how many states
 it's exact, or that no systematic test was finished.
 
+A save doesn't replace the robot's own file, or the file that standard output goes to, by any path or
+link. If the name leads to one of those at the start, as in `--save m > m`, the run is refused with
+exit 2. If it does by the time of the save, the file is untouched, the manual is printed, and an error
+names the file, with exit 1. `--save /dev/stdout` gives both texts.
+
+**One instant can't be guarded.** The name is looked at just before the save, which then writes a new
+file and renames it into place. A link or a move that's made between that look and the rename goes
+unnoticed, and can still cost the file.
+
 ## How it works
 A robot has four registers to write (EYES, ARMS, WHEELS and VOICE) and a STATUS that says whether
 it's dancing. Many of a generated robot's states read the same. Its dance is behind a handshake of
@@ -77,19 +87,48 @@ it's dancing. Many of a generated robot's states read the same. Its dance is beh
 The detective fills Angluin's table (src/angluin.stet) and conjectures a machine. It attacks that
 with its old observations, then with `--walks` random walks, and then with systematic tests that
 would expose up to `--depth` hidden states (src/attack.stet). Each counterexample adds a column to
-the table. Answers are remembered (src/lab.stet), and testing stops after `--budget` pokes.
+the table, or corrects a guess. Answers are remembered (src/lab.stet), and testing stops after
+`--budget` pokes.
 
+A robot whose states nearly all read the same may need a column for each. So only the first columns
+are filled for every row. The rest are tiebreakers (src/tiebreak.stet), in which a row is tried only
+while it could be more than one state. If that gets too dear, the row guesses. Such a table is
+cross-checked before each attack, by sending every row the shortest way to another reading.
+
+## What it costs
 Each level of depth multiplies the cost by the number of commands. A robot with 500 states and 12
 commands takes about a million resets, 0.2 s and 80 MB. The whole default budget takes a few seconds
 and about 1 GB, or up to 15 s and 1.5 GB if it all goes on walks. The largest budget takes about ten
-times that. A robot from a file can be much harder than a generated one. One of 10,000 states that
-nearly all read the same took about 100 s and 3 GB, and one whose 10,000 states form a chain has a
-manual of 350 MB.
+times that.
 
-A rumor that the machine predicts costs at most a reset and its own writes. Learning from one that
-refutes it isn't held to the budget, and costs more the longer the rumor stays among hidden states.
-On a robot of 700 states, a rumor that gave away a handshake of 100 writes took 5 s and 1 GB, and one
-of 200 took 22 s and 3 GB. One that idled for 15,000 writes in a hidden state took 3 s and 2 GB.
+A robot from a file can be much harder than a generated one. A rumor that the machine predicts costs
+at most a reset and its own writes. Learning from one that refutes it isn't held to the budget, and
+costs more the longer the rumor stays among hidden states.
+
+These were measured with 12 writes and default options, and a slower or busier machine may take
+three times as long. test/hard_robots writes the floors, cups and locks.
+
+| Robot | Rumor | Time | Memory |
+|-|-|-:|-:|
+| A floor of 26 by 26 squares | | 2 s | 1.5 GB |
+| Six cups (720 states) | | 3 s | 1.5 GB |
+| A lock of 500 writes | its code | 4 s | 1.6 GB |
+| 700 states and a handshake of 200 writes | the handshake | 3 s | 1.4 GB |
+| 707 states | idles for 15,000 writes in a hidden state | 1 s | 0.8 GB |
+
+**Larger robots and longer rumors can still take more than a minute or 4 GB.** No option limits that,
+and nothing is printed until it's over.
+
+| Robot | Rumor | Time | Memory |
+|-|-|-:|-:|
+| A lock of 750 writes | its code | 12 s | 4.4 GB |
+| A lock of 1,000 writes | its code | 27 s | 9.6 GB |
+| A lock of 500 writes that ignores wrong ones | its code, among 1,500 wrong writes | 8 s | 5 GB |
+| A floor of 50 by 50 squares | | 99 s | 2.6 GB |
+| 10,000 states that nearly all read the same | | 106 s | 2.5 GB |
+| Seven cups (5,040 states) | | stopped after 15 min | 2.6 GB by then |
+
+A robot whose 10,000 states form a chain has a manual of 350 MB.
 
 ## What's proved, checked and tested
 An observation is what the five registers read after a reset and some writes. A route is the writes
@@ -118,7 +157,9 @@ The main claims are on `investigate` in src/detective.stet.
 - What the simulated robot shows depends only on its wiring and the writes since its reset.
 - A robot's commands are just the writes that were listed for it, ranked by value and then register.
   The detective sends no other write.
-- A run saves at most one file, replaces it whole, and changes no other.
+- A run saves at most one file, replaces it whole, and changes no other. It saves only if a check
+  that's made after the investigation found nothing at stake. That this check recognizes the robot's
+  file and the manual's is only tested.
 
 **Checked on every run.** If either is false, the program panics and prints no manual:
 - The learned machine reproduces every observation. The audit that checks this is proved to pass
@@ -141,7 +182,8 @@ are separate. That the two fit together is only tested.
 **Enforced by the compiler:** the detective can't see the robot's wiring, and reaches the bus only
 through the lab's one probe, which can't be copied (package.stet). Nothing but the options and the
 robot file's contents goes into a robot or its manual, since that code can use no clock, file or
-outside source of chance. The program can reach only the files that `--robot` and `--save` name.
+outside source of chance. The program can reach only the files that `--robot` and `--save` name, and
+/dev/stdout, which it looks at to see where the manual is going.
 
 **Only tested,** mostly on generated and drawn robots, against a spy's own record or the real wiring:
 - The printed tables, the dance's walkthrough and its command, the bill, and the numbers in "How far
@@ -153,11 +195,16 @@ outside source of chance. The program can reach only the files that `--robot` an
   detective would have stopped, and change the machine and its checks only if they refute it.
 - A generated robot has the states and secret that were asked for, and `--replay` shows it truly.
 - A generated robot of 600 states takes no more than seconds.
+- Floors of up to 676 squares and up to six cups are learned exactly within 30 s, and locks of up to
+  500 writes within a minute, given their codes. Their memory was measured by hand, and the tests
+  limit the number of observations, which take nearly all of it.
+- On a toy that dances after any so many writes, a dance that the walks miss is longer than the
+  manual's last line says a walk is, and a rumor finds it.
 - A file gives the robot that it describes, and a malformed one is refused with its line.
 - A saved robot answers as the printed tables say, and its first line agrees with the manual.
 - Files whose robots behave alike get the same manual, whatever their names for states, order, twins
   and unreachable states. The drawn robots in the manual's tests take scattered writes, and may
   dance in any state.
 - The manual's commands run in a shell, whatever the file is called.
-- A save leaves the old file or the new one after a kill, a power cut or a failing disk, and never
-  replaces the robot's own file.
+- A save leaves the old file or the new one after a kill, a power cut or a failing disk. It replaces
+  neither the robot's own file nor the manual's, even if links are made or files moved during the run.
