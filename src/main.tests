@@ -45,6 +45,14 @@ test "a robot that can't be built is refused" with scenarios {
   })
 }
 
+const default_manual: [u8] = embed "golden/default_manual.txt"
+
+test "with no options, it prints the manual that README.md shows" with scenarios {
+  with_tool(() => {
+    expect run_command("") == CommandResult { stdout: default_manual.utf8_lossy() }
+  })
+}
+
 test "the same options print the same manual, and another seed doesn't" with scenarios {
   with_tool(() => {
     options = "--states 6 --commands 4 --walks 20"
@@ -130,6 +138,24 @@ test "the command that the manual gives runs, whatever the file is called" with 
   })
 }
 
+const top_manual: [u8] = embed "golden/top_manual.txt"
+
+const spinning_top = """
+  takes VOICE=1 WHEELS=3
+  state calm 0 0 0 0 0 VOICE=1:hum
+  state hum 0 0 0 1 0 WHEELS=3:spin
+  state spin 0 0 3 1 1 VOICE=1:calm
+
+  """
+
+test "a file may begin with a byte-order mark, and its name with a dash" with scenarios {
+  with_tool(() => {
+    write_file("-top", "\u{feff}{spinning_top}")
+    expect run_command("--robot=-top --walks 0 --depth 1")
+      == CommandResult { stdout: top_manual.utf8_lossy().replace("--robot top", "--robot ./-top") }
+  })
+}
+
 test "a replay on a robot from a file knows just its writes" with scenarios {
   with_tool(() => {
     expect run_command("--robot blink.robot --replay 'EYES=1 EYES=0'")
@@ -155,6 +181,16 @@ test "a file that can't be read exits with 1, and a malformed one with 2" with s
     )
     expect run_command("--robot 'bad toy.robot'")
       == refusal("bad toy.robot:4: there's no state named 'Open'")
+  })
+}
+
+test "a file's first mistake is reported, but an unknown state comes last" with scenarios {
+  with_tool(() => {
+    write_file(
+      "twice",
+      "takes EYES=0 ARMS=0\nstate a 0 0 0 0 0 EYES=0:nowhere\nstate b 0 0 0 0 2\nstate a 0 0 0 0 0\n",
+    )
+    expect run_command("--robot twice") == refusal("twice:3: STATUS reads 0 to 1, and not '2'")
   })
 }
 
@@ -251,6 +287,28 @@ test "if saving fails, the manual is still printed" with scenarios {
   })
 }
 
+test "a save to a folder fails, and leaves the folder as it was" with scenarios {
+  with_tool(() => {
+    write_file("top", spinning_top)
+    write_file("shelf/kept", "kept\n")
+    expect run_command("--robot top --walks 0 --depth 1 --save shelf") == CommandResult {
+      exit_code: 1,
+      stdout: top_manual.utf8_lossy(),
+      stderr: "detective: the machine wasn't saved: shelf: it's a folder\n",
+    }
+
+    expect read_file("shelf/kept") == "kept\n"
+  })
+}
+
+test "nothing is saved if the robot's file can't be read" with scenarios {
+  with_tool(() => {
+    expect run_command("--robot absent --save out")
+      == CommandResult { exit_code: 1, stderr: "detective: absent: no such file or folder\n" }
+    expect read_file("out") is none
+  })
+}
+
 test "--save refuses a replay and the robot's own file" with scenarios {
   with_tool(() => {
     result = run_command("--save out --replay ''")
@@ -342,6 +400,39 @@ test "a dance that only a rumor finds is in the manual and the saved file" with 
     expect manual.contains("- '{writes}' sets off the dance after {route.sequence.size} writes.")
     expect manual.ends_with(" --secret 5 --replay '{writes}'\n") and not manual.contains("--rumor")
     expect run_command("--robot out --replay '{writes}'").stdout.ends_with(" DANCING\n")
+  })
+}
+
+const default_rumors: [u8] = embed "golden/default_rumors.txt"
+const long_lock_rumors: [u8] = embed "golden/long_lock_rumors.txt"
+
+test "README.md's rumors bring the manual that it shows" with scenarios {
+  with_tool(() => {
+    secret = "EYES=1 ARMS=0 VOICE=0 ARMS=1 VOICE=2 ARMS=1 WHEELS=2"
+    expect run_command("--secret 5 --rumor '{secret}' --rumor arms=2")
+      == CommandResult { stdout: default_rumors.utf8_lossy() }
+  })
+}
+
+// Returns the file of a lock that opens to these writes, and starts again after a wrong one.
+fn lock_with(code: [Str]) -> Text {
+  var file = "takes EYES=0 ARMS=0\n"
+  for state, right in code {
+    wrong = if right == "EYES=0" { "ARMS=0" } else { "EYES=0" }
+    file.add("state s{state} 0 0 0 0 0 {right}:s{state + 1} {wrong}:s0\n")
+  }
+
+  "{file}state s{code.size} 3 3 3 3 1\n"
+}
+
+test "a rumor opens a lock that's long enough to need tiebreakers" with scenarios {
+  with_tool(() => {
+    code: List<Str> = "101010001000100010010001110011010110011010111000".bytes.map(
+      digit => if digit == '1' { "ARMS=0" } else { "EYES=0" }
+    )
+    write_file("lock48", lock_with(code))
+    expect run_command("--robot lock48 --walks 0 --depth 0 --rumor '{code.join(" ")}'")
+      == CommandResult { stdout: long_lock_rumors.utf8_lossy() }
   })
 }
 

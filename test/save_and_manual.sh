@@ -35,4 +35,21 @@ for name in /dev/stdout /dev/./stdout /dev/fd/1 /dev/stderr /dev/fd/3; do
   cat saved manual | cmp - m
 done
 
+# The saved robot comes first, and the manual after it is the usual one.
+cat > top <<'END'
+takes VOICE=1 WHEELS=3
+state calm 0 0 0 0 0 VOICE=1:hum
+state hum 0 0 0 1 0 WHEELS=3:spin
+state spin 0 0 3 1 1 VOICE=1:calm
+END
+cat - "$(dirname "$0")/../src/golden/top_manual.txt" > both <<'END'
+# Exact if the robot has at most 4 states.
+takes WHEELS=3 VOICE=1
+state 0 0 0 0 0 0 VOICE=1:1
+state 1 0 0 0 1 0 WHEELS=3:2
+state 2 0 0 3 1 1 VOICE=1:0
+END
+"$PROGRAM" --robot top --walks 0 --depth 1 --save /dev/stdout > m
+cmp both m
+
 "$PROGRAM" --save /dev/null > /dev/null
