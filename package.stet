@@ -10,7 +10,9 @@ limits src/main.stet
   only src/main may use src/robot.stet, src/robot_file.stet, src/registers.Bus.implement
   only src/probe, src/registers, src/replay may use src/registers.Bus except src/registers.Bus.implement
   only src/probe, src/replay may use src/registers.send, src/registers.read_all
-  only src/main may use src/replay.stet, files
+  only src/main may use src/replay.stet, src/save.stet
+  only src/main, src/save may use files.read
+  only src/save may use files except files.read
   only src/lab may use src/probe.Probe.attach, src/probe.Probe.reset, src/probe.Probe.poke, src/probe.Probe.look
   only src/lab may use src/notebook.Notebook.new, src/notebook.Notebook.record
   only src/detective may use src/lab.Lab.open

@@ -13,6 +13,7 @@ import ./registers { Bus, CommandCount }
 import ./replay
 import ./robot { Model, Robot, StateCount }
 import ./robot_file
+import ./save
 import ./shell
 
 // The options that describe a robot are optional, so that --robot can tell whether they were given.
@@ -64,72 +65,50 @@ fn generated_robot(options: Options) -> Subject uses nothing {
   }
 }
 
+data BadFile { name: Text, mistake: robot_file.Malformed }
+
+fn BadFile.message(self) -> Text { "{@name}:{@mistake.line}: {@mistake.problem}" }
+
 fn robot_in_file(name: Str, contents: [u8]) -> Subject uses nothing {
-  Subject {
-    // Only a comment may have anything but ASCII, so a comment may be in any encoding.
-    wiring: robot_file.parse(contents.utf8_lossy()),
-    command: "detective --robot {shell.file_argument(name)}",
-  }
+  // Only a comment may have anything but ASCII, so a comment may be in any encoding.
+  wiring = robot_file.parse(contents.utf8_lossy()) catch mistake { fail BadFile { name, mistake } }
+  Subject { wiring, command: "detective --robot {shell.file_argument(name)}" }
 }
 
-// What to print, and the robot file to save if one was asked for.
-data Output { printed: Text, learned: Text? = none }
+fn load(options: Options) -> Subject {
+  file = options.robot else return generated_robot(options)
+  robot_in_file(file.text(), io.read(file.path()))
+}
 
-// It can't use a clock, random numbers or any other port, so only the robot and the options decide
-// the output.
-fn run(subject: Subject, options: Options) -> Output uses nothing {
+fn replay_on(subject: Subject, writes: Str) -> Text uses nothing {
   commands = subject.wiring.commands
   with Bus = Robot.new(subject.wiring) {
-    if options.replay is some(writes) {
-      return Output { printed: replay.transcript(replay.parse(writes, commands), commands) }
-    }
-
-    effort = Effort { walks: options.walks, depth: options.depth, budget: options.budget }
-    rumors = options.rumors.map(writes => replay.parse(writes, commands))
-    findings = detective.investigate(commands, effort, rumors)
-    Output {
-      printed: manual.write(findings, effort, subject.command),
-      learned: options.save.map(_ => robot_file.write(findings.machine, manual.caveat(findings))),
-    }
+    replay.transcript(replay.parse(writes, commands), commands)
   }
 }
 
-// A file that a save mustn't replace.
-table Precious | name: Str {
-  robot        | "the robot's own file"
-  manual       | "the file that the manual is going to"
-}
+// What's kept of the findings. Their notebook can take gigabytes, so it isn't held while the
+// manual waits for its reader.
+data Report { manual: Text, machine: Machine, caveat: Text }
 
-// While a file is open, it can be recognized wherever it's moved, and no new file gets its inode. A
-// pipe is left alone, as opening it would set its writer off before we're reading.
-fn hold(path: Path) -> io.File? {
-  if io.stat(path) is some(found) and found.kind is :file { io.open(path) } else { none }
-}
+// It can't use a clock, random numbers or any other port, so only the robot and the options decide
+// the report.
+fn report_on(subject: Subject, options: Options) -> Report uses nothing {
+  commands = subject.wiring.commands
+  effort = Effort { walks: options.walks, depth: options.depth, budget: options.budget }
+  rumors = options.rumors.map(writes => replay.parse(writes, commands))
+  findings = with Bus = Robot.new(subject.wiring) {
+    detective.investigate(commands, effort, rumors)
+  }
 
-fn is_at(file: io.Stat, path: Path) -> Bool {
-  io.stat(path) is some(there) and there.is_same_file(file)
-}
-
-// Whether a save to this path goes to a stream that's already open, and so replaces nothing.
-fn is_stream(path: Str) -> Bool {
-  path.starts_with("/") and match path.split('/').filter(name => name != "" and name != ".")[..] {
-    ["dev", "stdin" | "stdout" | "stderr"] | ["dev", "fd", _] => true
-    else => false
+  Report {
+    manual: manual.write(findings, effort, subject.command),
+    caveat: manual.caveat(findings),
+    machine: findings.machine,
   }
 }
 
-// Returns what a save would cost if it were made now. `robot_read` is the robot's file as it was at
-// the start, since it may have been moved.
-fn at_stake(target: cli.File, robot_name: cli.File?, robot_read: io.File?) -> Precious? {
-  replaced = try io.stat(target.path())
-  if robot_read is some(original) and original.stat().is_same_file(replaced) { return :robot }
-  if robot_name is some(source) and is_at(replaced, source.path()) { return :robot }
-  if replaced.kind is :file and not is_stream(target.text()) and is_at(replaced, "/dev/stdout") {
-    return :manual
-  }
-
-  none
-}
+fn Report.file_text(self) -> Text uses nothing { robot_file.write(@machine, @caveat) }
 
 // Returns the exit code.
 fn print(text: Str) -> u8 {
@@ -145,66 +124,39 @@ fn print(text: Str) -> u8 {
   0
 }
 
+// Returns the exit code, or fails before anything has been saved or printed.
+fn run(options: Options) -> u8 {
+  pending_save = options.save.map(target => save.prepare(target, options.robot))
+  subject = load(options)
+  if options.replay is some(writes) { return print(replay_on(subject, writes)) }
+  report = report_on(subject, options)
+
+  // The file doesn't wait on the manual's reader, and its error doesn't scroll away above the
+  // manual.
+  save_error = if pending_save is some(asked) { asked.finish(report.file_text()) } else { none }
+  code = print(report.manual)
+  reason = save_error else return code
+  io.report(1, "detective: the machine wasn't saved: {unquoted_line(reason)}")
+}
+
 fn main() -> u8 {
   // The only change to a file is one whole replacement, and what it would cost is looked at
   // once the investigation is over.
   claim never uses files except [io.read, io.open, io.stat, io.File.stat, io.save]
   claim io.save.calls.size <= 1
   claim before io.save(_, _, _) {
-    run called and after run(_, _) returned _ { last at_stake returned none }
+    report_on called and after report_on(_, _) returned _ { last save.Guard.at_stake returned none }
   }
 
   options = cli.read<Options>("detective") catch e { return cli.report(e) }
-
-  // If there's no telling what a save would cost, there's no save.
-  var save_error: Text? = none, robot_read: io.File? = none
-  if options.save is some(file) {
-    {
-      if at_stake(file, options.robot, robot_read) is some(precious) {
-        which = if precious is :manual { ": {file.text()}" } else { "" }
-        return io.report(2, "detective: --save names {unquoted_line("{precious.name}{which}")}")
-      }
-
-      if options.robot is some(source) { robot_read = hold(source.path()) }
-    } catch e {
-      save_error = e.unquoted()
+  run(options) catch e {
+    match e {
+      save.Refused(refused) =>
+        io.report(2, "detective: --save names {unquoted_line(refused.named)}")
+      io.Error(unreadable) => io.report(1, "detective: {unquoted_line(unreadable.unquoted())}")
+      BadFile(bad) => io.report(2, "detective: {unquoted_line(bad.message())}")
+      replay.UnknownWrite(write) =>
+        io.report(2, "detective: this robot doesn't accept the write {write.text}")
     }
   }
-
-  subject = if options.robot is some(file) {
-    contents = io.read(file.path()) catch e {
-      return io.report(1, "detective: {unquoted_line(e.unquoted())}")
-    }
-
-    robot_in_file(file.text(), contents) catch e {
-      return io.report(2, "detective: {unquoted_line("{file.text()}:{e.line}: {e.problem}")}")
-    }
-  } else {
-    generated_robot(options)
-  }
-
-  output = run(subject, options) catch e {
-    return io.report(2, "detective: this robot doesn't accept the write {e.text}")
-  }
-
-  // The file doesn't wait on the manual's reader, and its error doesn't scroll away above the
-  // manual.
-  if options.save is some(file) and output.learned is some(text) and save_error is none {
-    {
-      if at_stake(file, options.robot, robot_read) is some(precious) {
-        save_error = "{file.text()}: it's now {precious.name}"
-      } else {
-        io.save(file.path(), text)
-      }
-    } catch e {
-      save_error = e.unquoted()
-    }
-  }
-
-  code = print(output.printed)
-  if save_error is some(reason) {
-    return io.report(1, "detective: the machine wasn't saved: {unquoted_line(reason)}")
-  }
-
-  code
 }

@@ -497,11 +497,8 @@ test "what the manual says of a rumor is what a replay shows" (
   rumors = rumors_about(wiring, gossip)
     .filter(writes => not writes.is_empty())
     .map(writes => wiring.commands.sequence_text(writes))
-  plain = no_options()
-  manual = run(subject, Options { ..plain, walks, depth, budget, rumors }).printed
-  lines = rumors.map(writes => {
-    "- '{writes}' {outcome_in(run(subject, Options { ..plain, replay: writes }).printed)}."
-  })
+  manual = report_on(subject, Options { ..no_options(), walks, depth, budget, rumors }).manual
+  lines = rumors.map(writes => { "- '{writes}' {outcome_in(replay_on(subject, writes))}." })
 
   expect manual.cut_text("\nRUMORS\n").1.map(rest => Text(rest.cut_text("\n\nTHE BILL\n").0))
     == if lines.is_empty() { none } else { lines.join("\n") }
@@ -562,7 +559,7 @@ test "whatever the walks miss is longer than the advice says, and following it f
 ) {
   subject = robot_in_file("windup", windup(writes))
   options = Options { ..no_options(), walks: 1, depth }
-  manual = run(subject, options).printed
+  manual = report_on(subject, options).manual
   if not manual.contains("No dance turned up") {
     expect writes <= 30
     return
@@ -571,6 +568,6 @@ test "whatever the walks miss is longer than the advice says, and following it f
   advice = manual.lines().last() else panic("nothing was printed")
   reach = advice.words().filter_map(word => word.to_int()).first()
   expect reach is some(longest) and longest < writes and advice.contains("--rumor")
-  followed = run(subject, Options { ..options, rumors: ["ARMS=0 ".repeat(writes)] }).printed
+  followed = report_on(subject, Options { ..options, rumors: ["ARMS=0 ".repeat(writes)] }).manual
   expect followed.contains("The shortest known way to set it off takes {writes} writes:")
 }
