@@ -5,18 +5,30 @@
 // Counterexamples are handled as Rivest and Schapire suggest: each adds at most one column and no
 // rows, so the states' rows always differ and the table is never inconsistent.
 //
-// Every row is filled in the first columns, which are all that most robots need. One whose states
-// hide well may need a column for each, and those are tiebreakers, which are mostly left blank.
+// There are two kinds of column. Every row is filled in the common columns, which are all that most
+// robots need. One whose states hide well may need a column for each, and those that don't fit
+// among the common ones are tiebreakers, which are mostly left blank.
 import ./lab { Lab }
 import ./machine { Machine, State }
 import ./notebook { Entry }
 import ./registers { Command, Reading }
 import ./tiebreak { Shortlist, Tiebreakers }
 
-// How many writes a row may spend on the columns that every row has, and at first on tiebreakers.
-pub data Thrift { common: Size = 1024, tiebreaks: Size = 4096 }
+// How many writes a row may spend on each kind of column. The defaults aren't derived from
+// anything: they're round numbers that suit the robots in test/hard_robots, whose bills depend on
+// them.
+pub data Thrift {
+  // The common columns may add up to this many writes, or to one for each state if that's more.
+  // It's high enough that most robots never need a tiebreaker, and low enough for the hard ones:
+  // with 4,096, a floor of 676 squares takes over three times as long.
+  common_writes: Size = 1024,
+  // A row that has spent this many on tiebreakers guesses its state, and wrong guesses raise the
+  // limit. It's high enough that a floor's rows seldom have to guess, and low enough for a lock's:
+  // with 16,384, a lock of 500 writes takes 2.7 GB and not 1.6.
+  tiebreak_writes: Size = 4096,
+}
 
-// `cells` has the sequence's own reading, and then the cells of the first `filled` columns.
+// `cells` has the sequence's own reading, and then the cells of the first `filled` common columns.
 type Row { entry: Entry, cells: List<Reading>, filled: Size = 0 }
 
 type Successor {
@@ -31,26 +43,26 @@ type Successor {
 }
 
 pub type Table {
-  pub readonly columns: List<List<Command>> = [],
+  pub readonly common_columns: List<List<Command>> = [],
   common_writes: Size,
   tiebreakers: Tiebreakers,
   // One row for each state that has been found.
   states: List<Row> = [],
   // For each state in turn, a row for each command that could follow it.
   successors: List<Successor> = [],
-  // The states, in groups that have the same cells. It's emptied when `columns` grows.
+  // The states, in groups that have the same cells. It's emptied when a common column is added.
   lookalikes: List<List<State>> = [],
   group_with: Map<List<Reading>, Int> = Map(),
 }
 
 pub fn Table.new(edit lab: Lab, thrift: Thrift = Thrift {}) -> Table {
-  var observations = Table {
-    common_writes: thrift.common,
-    tiebreakers: Tiebreakers.new(thrift.tiebreaks),
+  var table = Table {
+    common_writes: thrift.common_writes,
+    tiebreakers: Tiebreakers.new(thrift.tiebreak_writes),
   }
 
-  _ = observations.add_state(edit lab, Row.new(lab, notebook.start))
-  observations
+  _ = table.add_state(edit lab, Row.new(lab, notebook.start))
+  table
 }
 
 // Fills the table, and makes a state of each successor whose row is new, until there are no more.
@@ -75,7 +87,7 @@ pub fn Table.conjecture(edit self, edit lab: Lab) -> Machine {
     }
 
     // A row with blanks may also agree with a state that was found after its turn.
-    if @states.size == states_before or @tiebreakers.columns.is_empty() {
+    if @states.size == states_before or @tiebreakers.count() == 0 {
       return Machine.new(lab.probe.commands, @states.map(row => row.cells[0]), targets)
     }
   }
@@ -88,7 +100,7 @@ pub fn Table.conjecture(edit self, edit lab: Lab) -> Machine {
 // state's way out, which has to show something. An attack would find the same mistakes, but each
 // would cost an audit of the notebook and a new round of tests.
 pub fn Table.cross_check(edit self, edit lab: Lab, machine: Machine) -> Entry? {
-  if @tiebreakers.columns.is_empty() { return none }
+  if @tiebreakers.count() == 0 { return none }
   ways_out = machine.ways_out()
   for at, edit successor in @successors {
     target = machine.next(u32(at / machine.commands.count), u8(at % machine.commands.count))
@@ -130,11 +142,11 @@ pub fn Table.refine(edit self, edit lab: Lab, machine: Machine, counterexample: 
 
   // Columns that have found a state for each of their writes are worth filling, however long.
   column = copy sequence[changed..]
-  if @columns.sum(common => common.size) + column.size > max(@common_writes, @states.size) {
-    return @tiebreakers.add_column(edit lab, column, edit mistaken)
+  if @common_columns.sum(common => common.size) + column.size > max(@common_writes, @states.size) {
+    return @tiebreakers.add(edit lab, column, edit mistaken)
   }
 
-  @columns.push(column)
+  @common_columns.push(column)
   @lookalikes.clear()
   @group_with.clear()
   for edit successor in @successors {
@@ -147,7 +159,7 @@ pub fn Table.refine(edit self, edit lab: Lab, machine: Machine, counterexample: 
 fn Table.target(edit self, edit lab: Lab, at: Int) -> State {
   if @successors[at].became is some(state) { return state }
   group = @successors[at].group else {
-    @successors[at].row.fill(edit lab, @columns)
+    @successors[at].row.fill(edit lab, @common_columns)
     @group_of(@successors[at].row.cells)
   }
 
@@ -169,7 +181,7 @@ fn Table.add_state(edit self, edit lab: Lab, take row: Row) -> State {
 
 // Fills a state's row, and puts it with its lookalikes.
 fn Table.enroll(edit self, edit lab: Lab, state: State) {
-  @states[state].fill(edit lab, @columns)
+  @states[state].fill(edit lab, @common_columns)
   group = @group_of(@states[state].cells)
   @lookalikes[group].push(state)
 }

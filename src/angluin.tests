@@ -8,18 +8,18 @@ type Few = Int where 0 <= it <= 12
 
 test "with a teacher who knows the wiring, each counterexample adds a state until it's exact" (
   sketch: Sketch,
-  common: Few,
+  common_writes: Few,
 ) {
   wiring = sketch.machine()
   with Bus = Robot.new(wiring) {
     var lab = Lab.open(wiring.commands)
-    var observations = Table.new(edit lab, Thrift { common })
-    var machine = observations.conjecture(edit lab)
+    var table = Table.new(edit lab, Thrift { common_writes })
+    var machine = table.conjecture(edit lab)
     while difference(machine, wiring) is some(sequence) {
       counterexample = lab.follow(notebook.start, sequence)
-      observations.refine(edit lab, machine, counterexample)
+      table.refine(edit lab, machine, counterexample)
       previous_count = machine.state_count()
-      machine = observations.conjecture(edit lab)
+      machine = table.conjecture(edit lab)
       expect previous_count < machine.state_count() <= wiring.state_count()
     }
   }
@@ -28,33 +28,33 @@ test "with a teacher who knows the wiring, each counterexample adds a state unti
 test "a roundabout counterexample is cut down to the part that matters"
     with Bus = Robot.new(combination_lock(3)) {
   var lab = Lab.open(CommandSet.first(2))
-  var observations = Table.new(edit lab)
-  first = observations.conjecture(edit lab)
+  var table = Table.new(edit lab)
+  first = table.conjecture(edit lab)
   expect first.state_count() == 1
 
   counterexample = lab.follow(notebook.start, [0, 1, 0, 1, 1, 0, 1, 1, 1])
-  observations.refine(edit lab, first, counterexample)
-  expect observations.columns == [[1, 1]]
-  expect observations.conjecture(edit lab) == combination_lock(3)
+  table.refine(edit lab, first, counterexample)
+  expect table.common_columns == [[1, 1]]
+  expect table.conjecture(edit lab) == combination_lock(3)
 }
 
 // Learns a robot exactly, with a teacher who knows its wiring.
 fn bill_for(wiring: Machine, thrift: Thrift) -> Bill {
   with Bus = Robot.new(wiring) {
     var lab = Lab.open(wiring.commands)
-    var observations = Table.new(edit lab, thrift)
+    var table = Table.new(edit lab, thrift)
     loop {
-      machine = observations.conjecture(edit lab)
+      machine = table.conjecture(edit lab)
       sequence = difference(machine, wiring) else return lab.bill()
       counterexample = lab.follow(notebook.start, sequence)
-      observations.refine(edit lab, machine, counterexample)
+      table.refine(edit lab, machine, counterexample)
     }
   }
 }
 
 test "tiebreakers learn a floor for less than half the resets of a full table" {
-  sparse = bill_for(floor(12, 12), Thrift { common: 0 })
-  full = bill_for(floor(12, 12), Thrift { common: 1_000_000 })
+  sparse = bill_for(floor(12, 12), Thrift { common_writes: 0 })
+  full = bill_for(floor(12, 12), Thrift { common_writes: 1_000_000 })
   expect 2 * sparse.resets < full.resets
 }
 
@@ -62,22 +62,22 @@ test "cross-checks find the whole of a floor, once there's a tiebreaker" {
   wiring = floor(9, 7)
   with Bus = Robot.new(wiring) {
     var lab = Lab.open(wiring.commands)
-    var observations = Table.new(edit lab, Thrift { common: 0 })
-    var machine = observations.conjecture(edit lab)
+    var table = Table.new(edit lab, Thrift { common_writes: 0 })
+    var machine = table.conjecture(edit lab)
     while difference(machine, wiring) is some(sequence) {
-      counterexample = if observations.tiebreakers.columns.is_empty() {
-        expect observations.cross_check(edit lab, machine) is none
+      counterexample = if table.tiebreakers.count() == 0 {
+        expect table.cross_check(edit lab, machine) is none
         lab.follow(notebook.start, sequence)
       } else {
-        observations.cross_check(edit lab, machine) else panic("the cross-check found nothing")
+        table.cross_check(edit lab, machine) else panic("the cross-check found nothing")
       }
 
-      observations.refine(edit lab, machine, counterexample)
-      machine = observations.conjecture(edit lab)
+      table.refine(edit lab, machine, counterexample)
+      machine = table.conjecture(edit lab)
     }
 
-    expect observations.tiebreakers.columns.size > 10
-    expect observations.cross_check(edit lab, machine) is none
+    expect table.tiebreakers.count() > 10
+    expect table.cross_check(edit lab, machine) is none
   }
 }
 
@@ -101,21 +101,21 @@ fn random_lock(length: Int, seed: u64, fickle: Bool) -> Machine {
 test "however little a row may spend, each counterexample adds a state or ends a guess" (
   length: Few,
   seed: u64,
-  common: Few,
-  tiebreaks: Few,
+  common_writes: Few,
+  tiebreak_writes: Few,
 ) {
   wiring = random_lock(length + 6, seed, fickle: true)
   with Bus = Robot.new(wiring) {
     var lab = Lab.open(wiring.commands)
-    var observations = Table.new(edit lab, Thrift { common, tiebreaks })
-    var machine = observations.conjecture(edit lab)
+    var table = Table.new(edit lab, Thrift { common_writes, tiebreak_writes })
+    var machine = table.conjecture(edit lab)
     var corrected = Set<(Int, State, Command)>()
     while difference(machine, wiring) is some(sequence) {
       counterexample =
-        observations.cross_check(edit lab, machine) else lab.follow(notebook.start, sequence)
-      observations.refine(edit lab, machine, counterexample)
+        table.cross_check(edit lab, machine) else lab.follow(notebook.start, sequence)
+      table.refine(edit lab, machine, counterexample)
       previous = copy machine
-      machine = observations.conjecture(edit lab)
+      machine = table.conjecture(edit lab)
       expect previous.state_count() <= machine.state_count() <= wiring.state_count()
       expect machine.routes().size == machine.state_count()
       if machine.state_count() > previous.state_count() { continue }
@@ -137,13 +137,13 @@ test "however little a row may spend, each counterexample adds a state or ends a
 
 test "guesses learn a lock for less than half the pokes of trying every tiebreaker" {
   lock = random_lock(60, 1, fickle: false)
-  guessing = bill_for(lock, Thrift { common: 0, tiebreaks: 100 })
-  searching = bill_for(lock, Thrift { common: 0, tiebreaks: 1_000_000 })
+  guessing = bill_for(lock, Thrift { common_writes: 0, tiebreak_writes: 100 })
+  searching = bill_for(lock, Thrift { common_writes: 0, tiebreak_writes: 1_000_000 })
   expect 2 * guessing.pokes < searching.pokes
 }
 
 test "a lock is learned exactly, and for no more than a full table, even if most guesses are wrong" {
   lock = random_lock(60, 1, fickle: true)
-  guessing = bill_for(lock, Thrift { common: 0, tiebreaks: each(0, 100) })
-  expect guessing.pokes < bill_for(lock, Thrift { common: 1_000_000 }).pokes
+  guessing = bill_for(lock, Thrift { common_writes: 0, tiebreak_writes: each(0, 100) })
+  expect guessing.pokes < bill_for(lock, Thrift { common_writes: 1_000_000 }).pokes
 }

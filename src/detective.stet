@@ -101,12 +101,12 @@ pub fn investigate(commands: CommandSet, effort: Effort, rumors: [Rumor] = []) -
   claim before Probe.attach(taken) { taken == commands }
 
   var lab = Lab.open(commands), rng = random.new(walk_seed), conjectures = List<Size>()
-  var observations = Table.new(edit lab)
+  var table = Table.new(edit lab)
   loop {
-    machine = observations.conjecture(edit lab)
+    machine = table.conjecture(edit lab)
     conjectures.push(machine.state_count())
-    if observations.cross_check(edit lab, machine) is some(entry) {
-      observations.refine(edit lab, machine, entry)
+    if table.cross_check(edit lab, machine) is some(entry) {
+      table.refine(edit lab, machine, entry)
       continue
     }
 
@@ -117,7 +117,7 @@ pub fn investigate(commands: CommandSet, effort: Effort, rumors: [Rumor] = []) -
       effort,
       rumors,
     ) catch counterexample {
-      observations.refine(edit lab, machine, counterexample.entry)
+      table.refine(edit lab, machine, counterexample.entry)
       continue
     }
 

@@ -1,4 +1,4 @@
-// The table's later columns. Every state is tried in all of them, but any other row only in those
+// The table's tiebreakers. Every state is tried in all of them, but any other row only in those
 // that help to choose among the states that it looks like.
 import ./lab { Lab }
 import ./machine { State }
@@ -12,19 +12,21 @@ type Changes = List<(Int, Reading)>
 type Answer = u32
 const no_change: Answer = 0
 
-// A state's answer in each column, and how many of those showed a change.
+// A state's answer to each tiebreaker, and how many of those showed a change.
 type Profile { entry: Entry, answers: List<Answer> = [], eventful: Size = 0 }
 
 pub type Tiebreakers {
-  pub readonly columns: List<List<Command>> = [],
-  // The columns' positions, ending with the one that was last added or last settled a row. Rows
-  // that come together tend to lead to the same few states.
+  // A tiebreaker is known by the position of its experiment here.
+  experiments: List<List<Command>> = [],
+  // The tiebreakers, ending with the one that was last added or last settled a row. Rows that come
+  // together tend to lead to the same few states.
   by_last_use: List<Int> = [],
   profiles: List<Profile> = [],
   answer_for: Map<Changes, Answer> = Map.of_pairs([([], no_change)]),
   // How many writes a row may spend on choosing. Where a wrong write shows nothing, as in a lock,
-  // each column rules out just one state, and trying them all would cost the cube of its length.
-  allowance: Size,
+  // each tiebreaker rules out just one state, and trying them all would cost the cube of the lock's
+  // length.
+  tiebreak_writes: Size,
 }
 
 // The states that a row could still be, of the first `compared` that it looks like.
@@ -44,7 +46,9 @@ pub fn Shortlist.restart(edit self) {
   @compared = 0
 }
 
-pub fn Tiebreakers.new(allowance: Size) -> Tiebreakers { Tiebreakers { allowance } }
+pub fn Tiebreakers.new(tiebreak_writes: Size) -> Tiebreakers { Tiebreakers { tiebreak_writes } }
+
+pub fn Tiebreakers.count(self) -> Size { @experiments.size }
 
 // States are added in the order of their numbers.
 pub fn Tiebreakers.add_state(edit self, edit lab: Lab, entry: Entry) {
@@ -52,81 +56,82 @@ pub fn Tiebreakers.add_state(edit self, edit lab: Lab, entry: Entry) {
   @fill(edit lab, @profiles.size - 1)
 }
 
-// Adds a column that tells a row from the state that it was taken for.
-pub fn Tiebreakers.add_column(
+// Adds a tiebreaker that tells a row from the state that it was taken for.
+pub fn Tiebreakers.add(
   edit self,
   edit lab: Lab,
-  take column: List<Command>,
-  edit row: Shortlist,
+  take experiment: List<Command>,
+  edit shortlist: Shortlist,
 ) {
-  @by_last_use.push(@columns.size)
-  @columns.push(column)
+  @by_last_use.push(@experiments.size)
+  @experiments.push(experiment)
   for state in 0..@profiles.size { @fill(edit lab, state) }
-  @ask(edit lab, edit row, @columns.size - 1)
+  @ask(edit lab, edit shortlist, @experiments.size - 1)
 }
 
 // Returns the state that a row is taken for, or none if it differs from all of `lookalikes`. Until
-// the row is restarted, that list may only grow.
+// its shortlist is restarted, that list may only grow.
 pub fn Tiebreakers.choose(
   edit self,
   edit lab: Lab,
-  edit row: Shortlist,
+  edit shortlist: Shortlist,
   lookalikes: [State],
 ) -> State? {
-  for state in lookalikes[row.compared..] {
-    if row.answers.all(((column, answer)) => @profiles[state].answers[column] == answer) {
-      row.candidates.push(state)
+  for state in lookalikes[shortlist.compared..] {
+    profile = @profiles[state]
+    if shortlist.answers.all(((tiebreaker, answer)) => profile.answers[tiebreaker] == answer) {
+      shortlist.candidates.push(state)
     }
   }
 
-  row.compared = lookalikes.size
-  for rank in reverse 0..@columns.size {
-    if row.candidates.size <= 1 or row.spent >= @allowance { break }
-    column = @by_last_use[rank]
-    first = @profiles[row.candidates[0]].answers[column]
-    if row.candidates.all(state => @profiles[state].answers[column] == first) { continue }
-    @ask(edit lab, edit row, column)
-    row.spent += @columns[column].size
-    if row.candidates.size == 1 { @by_last_use.push(@by_last_use.remove(rank)) }
+  shortlist.compared = lookalikes.size
+  for rank in reverse 0..@experiments.size {
+    if shortlist.candidates.size <= 1 or shortlist.spent >= @tiebreak_writes { break }
+    tiebreaker = @by_last_use[rank]
+    first = @profiles[shortlist.candidates[0]].answers[tiebreaker]
+    if shortlist.candidates.all(state => @profiles[state].answers[tiebreaker] == first) { continue }
+    @ask(edit lab, edit shortlist, tiebreaker)
+    shortlist.spent += @experiments[tiebreaker].size
+    if shortlist.candidates.size == 1 { @by_last_use.push(@by_last_use.remove(rank)) }
   }
 
   // If several are left, the row has shown little, so the best guess is the state that shows least.
-  row.candidates.min_by(state => @profiles[state].eventful)
+  shortlist.candidates.min_by(state => @profiles[state].eventful)
 }
 
-// Tries a row in every column, and returns whether one tells it from the state that it was taken
-// for.
+// Tries a row in every tiebreaker, and returns whether one tells it from the state that it was
+// taken for.
 pub fn Tiebreakers.rule_out(
   edit self,
   edit lab: Lab,
-  edit row: Shortlist,
+  edit shortlist: Shortlist,
   taken_for: State,
 ) -> Bool {
-  for column in 0..@columns.size { @ask(edit lab, edit row, column) }
-  if row.candidates.has(taken_for) { return false }
+  for tiebreaker in 0..@experiments.size { @ask(edit lab, edit shortlist, tiebreaker) }
+  if shortlist.candidates.has(taken_for) { return false }
 
   // A wrong guess is dear, so many of them bring back the whole search, but a few odd ones don't.
-  if not row.candidates.is_empty() { @allowance += @allowance / 16 }
+  if not shortlist.candidates.is_empty() { @tiebreak_writes += @tiebreak_writes / 16 }
   true
 }
 
-fn Tiebreakers.ask(edit self, edit lab: Lab, edit row: Shortlist, column: Int) {
-  answer = @answer(edit lab, row.entry, column)
-  row.answers.push((column, answer))
-  row.candidates.retain(state => @profiles[state].answers[column] == answer)
+fn Tiebreakers.ask(edit self, edit lab: Lab, edit shortlist: Shortlist, tiebreaker: Int) {
+  answer = @answer(edit lab, shortlist.entry, tiebreaker)
+  shortlist.answers.push((tiebreaker, answer))
+  shortlist.candidates.retain(state => @profiles[state].answers[tiebreaker] == answer)
 }
 
 fn Tiebreakers.fill(edit self, edit lab: Lab, state: Int) {
-  for column in @profiles[state].answers.size..@columns.size {
-    answer = @answer(edit lab, @profiles[state].entry, column)
+  for tiebreaker in @profiles[state].answers.size..@experiments.size {
+    answer = @answer(edit lab, @profiles[state].entry, tiebreaker)
     @profiles[state].answers.push(answer)
     if answer != no_change { @profiles[state].eventful += 1 }
   }
 }
 
-fn Tiebreakers.answer(edit self, edit lab: Lab, from: Entry, column: Int) -> Answer {
+fn Tiebreakers.answer(edit self, edit lab: Lab, from: Entry, tiebreaker: Int) -> Answer {
   var changes: Changes = [], entry = from
-  for at, command in @columns[column] {
+  for at, command in @experiments[tiebreaker] {
     before = lab.reading(entry)
     entry = lab.step(entry, command)
     if lab.reading(entry) != before { changes.push((at, lab.reading(entry))) }
