@@ -4,11 +4,13 @@ import ./registers { Bus, CommandSet }
 import ./robot { Robot }
 import ./samples { Sketch, combination_lock, dancing, difference, eyes, floor }
 
-type Few = Int where 0 <= it <= 12
+// So few writes that even a small robot needs tiebreakers, and its rows have to guess.
+type TightLimit = Int where 0 <= it <= 12
+type LockLength = Int where 6 <= it <= 18
 
 test "with a teacher who knows the wiring, each counterexample adds a state until it's exact" (
   sketch: Sketch,
-  common_writes: Few,
+  common_writes: TightLimit,
 ) {
   wiring = sketch.machine()
   with Bus = Robot.new(wiring) {
@@ -99,12 +101,12 @@ fn random_lock(length: Int, seed: u64, fickle: Bool) -> Machine {
 }
 
 test "however little a row may spend, each counterexample adds a state or ends a guess" (
-  length: Few,
+  length: LockLength,
   seed: u64,
-  common_writes: Few,
-  tiebreak_writes: Few,
+  common_writes: TightLimit,
+  tiebreak_writes: TightLimit,
 ) {
-  wiring = random_lock(length + 6, seed, fickle: true)
+  wiring = random_lock(length, seed, fickle: true)
   with Bus = Robot.new(wiring) {
     var lab = Lab.open(wiring.commands)
     var table = Table.new(edit lab, Thrift { common_writes, tiebreak_writes })

@@ -1,19 +1,13 @@
 import ./fingerprints
-import ./probe { Bill }
-import ./robot { Model, Robot }
+import ./investigations { findings_for, spy_on }
+import ./robot { Model }
 import ./samples {
-  Gossip, Sketch, all_sequences, combination_lock, difference, eyes, floor, has_twins, rumors_about,
+  Few, Gossip, Sketch, all_sequences, combination_lock, difference, eyes, floor, has_twins,
+  rumors_about,
 }
-import ./spy { Spy }
-
-type Few = Int where 0 <= it <= 3
 
 fn effort(walks: Size = 0, depth: Size = 0, budget: attack.Budget = 1_000_000) -> Effort {
   Effort { walks, depth, budget }
-}
-
-fn findings_for(wiring: Machine, allowed: Effort, rumors: [Rumor] = []) -> Findings {
-  with Bus = Robot.new(wiring) { investigate(wiring.commands, allowed, rumors) }
 }
 
 // So little effort leaves many of these machines wrong, and the rules have to hold for those too.
@@ -25,11 +19,7 @@ test "the machine reproduces all that the robot showed, and nothing was paid for
   gossip: Gossip,
 ) {
   wiring = sketch.machine()
-  var spy = Spy { wiring }
-  findings = with Bus = edit spy {
-    investigate(wiring.commands, Effort { walks, depth, budget }, rumors_about(wiring, gossip))
-  }
-
+  (findings, spy) = spy_on(wiring, Effort { walks, depth, budget }, rumors_about(wiring, gossip))
   machine = findings.machine
   for sequence in spy.observed {
     expect machine.reading(machine.run(0, sequence)) == wiring.reading(wiring.run(0, sequence))
@@ -37,21 +27,17 @@ test "the machine reproduces all that the robot showed, and nothing was paid for
 
   expect not has_twins(machine) and machine.routes().size == machine.state_count()
   expect spy.saw_no_waste()
-  expect findings.lab.bill() == Bill { resets: spy.runs.size, pokes: spy.runs.sum(run => run.size) }
+  expect findings.lab.bill() == spy.bill()
 }
 
-// A sketch is too small to fill the table's first columns.
+// A sketch is too small to fill the table's common columns.
 test "a table with tiebreakers outlasts the budget, and pays for nothing twice" {
   wiring = floor(14, 14)
-  var spy = Spy { wiring }
-  findings = with Bus = edit spy {
-    investigate(wiring.commands, effort(walks: 100, budget: 1_000_000))
-  }
-
+  (findings, spy) = spy_on(wiring, effort(walks: 100, budget: 1_000_000))
   expect findings.conjectures.size > 150 and findings.coverage.depth is none
   expect difference(findings.machine, wiring) is none
   expect spy.saw_no_waste()
-  expect findings.lab.bill() == Bill { resets: spy.runs.size, pokes: spy.runs.sum(run => run.size) }
+  expect findings.lab.bill() == spy.bill()
 }
 
 test "random walks open a short lock, which the table alone can't see" {
@@ -107,11 +93,7 @@ test "every detour and fingerprint that the coverage speaks of was sent to the r
   budget: u16,
 ) {
   wiring = sketch.machine()
-  var spy = Spy { wiring }
-  findings = with Bus = edit spy {
-    investigate(wiring.commands, effort(depth: depth, budget: budget))
-  }
-
+  (findings, spy) = spy_on(wiring, effort(depth: depth, budget: budget))
   reached = findings.coverage.depth else return
   machine = findings.machine
   observed = Set.of(spy.observed)
@@ -201,15 +183,12 @@ test "rumors are tried where the detective would have stopped, and it learns fro
     allowed = effort(depth: rng.below(2), budget: rng.below(600))
     rumors: List<Rumor> =
       List.filled_by(3, _ => List.filled_by(rng.between(1, 20), _ => u8(rng.below(2))))
-    var alone = Spy { wiring }, told = Spy { wiring }
-    before = with Bus = edit alone { investigate(wiring.commands, allowed) }
-    after = with Bus = edit told { investigate(wiring.commands, allowed, rumors) }
+    (before, alone) = spy_on(wiring, allowed)
+    (after, told) = spy_on(wiring, allowed, rumors)
     expected = alone.observed + news_in(rumors, alone.observed)
     expect told.observed.first_items(expected.size) == expected[..]
     expect told.saw_no_waste()
-    expect after.lab.bill()
-      == Bill { resets: told.runs.size, pokes: told.runs.sum(run => run.size) }
-
+    expect after.lab.bill() == told.bill()
     expect predicts(after.machine, wiring, told.observed)
     if predicts(before.machine, wiring, expected) {
       expect told.observed == expected

@@ -18,7 +18,7 @@ test "answers are the robot's, and the bill is what it received" (
     lab.bill()
   }
 
-  expect bill == Bill { resets: spy.runs.size, pokes: spy.runs.sum(run => run.size) }
+  expect bill == spy.bill()
   expect spy.saw_no_waste()
 }
 

@@ -3,7 +3,7 @@ import shlex
 import server/scenarios {
   CommandResult, check_all_or_nothing, check_concurrent, read_file, run_command, write_file,
 }
-import ./samples { Gossip, Sketch, blink, rumors_about }
+import ./samples { Few, Gossip, Sketch, blink, rumors_about }
 
 fn with_tool(scene: fn()) {
   scenarios.run(main, autostart: false, files: [("blink.robot", blink)], scene)
@@ -460,8 +460,6 @@ test "--rumor refuses a replay" with scenarios {
     expect result.stderr.contains("--rumor can't be used with --replay")
   })
 }
-
-type Few = Int where 0 <= it <= 2
 
 fn no_options() -> Options {
   Options {

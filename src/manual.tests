@@ -1,17 +1,14 @@
 // These tests read the printed manual as its user would, and try what it says on the robot.
 import random
-import ./registers { Bus, Command }
-import ./robot { Robot }
+import ./investigations { findings_for, spy_on }
+import ./registers { Command }
+import ./robot
 import ./robot_file
 import ./rumor { Rumor }
-import ./samples { Gossip, Sketch, all_sequences, combination_lock, rumors_about }
-import ./spy { Spy }
-
-type Few = Int where 0 <= it <= 2
+import ./samples { Few, Gossip, Sketch, all_sequences, combination_lock, rumors_about }
 
 fn manual_for(wiring: Machine, effort: Effort, rumors: [Rumor] = []) -> Text {
-  findings = with Bus = Robot.new(wiring) { detective.investigate(wiring.commands, effort, rumors) }
-  write(findings, effort, "detective")
+  write(findings_for(wiring, effort, rumors), effort, "detective")
 }
 
 // Returns the words of each line in the table under a heading, beginning with its column names.
@@ -79,18 +76,13 @@ test "the manual is true to the robot, even when the checks were too weak to lea
 ) {
   wiring = sketch.machine()
   effort = Effort { walks, depth, budget }
-  var spy = Spy { wiring }
-  findings = with Bus = edit spy {
-    detective.investigate(wiring.commands, effort, rumors_about(wiring, gossip))
-  }
-
+  (findings, spy) = spy_on(wiring, effort, rumors_about(wiring, gossip))
   manual = write(findings, effort, "detective")
   state_rows = table_under(manual, "STATES")
   moves = table_under(manual, "TRANSITIONS")
   expect manual.contains("all {count(spy.observed.size, "observation")} ")
-  expect manual.contains(
-    "\n{count(spy.runs.size, "reset")} and {count(spy.runs.sum(run => run.size), "poke")} "
-  )
+  received = spy.bill()
+  expect manual.contains("\n{count(received.resets, "reset")} and {count(received.pokes, "poke")} ")
   for sequence in spy.observed {
     expect look_up(wiring, state_rows, moves, sequence) == registers_after(wiring, sequence)
   }
@@ -129,10 +121,7 @@ test "a saved robot, read back, answers as the manual's tables say" (
 ) {
   wiring = sketch.machine()
   effort = Effort { walks, depth, budget }
-  findings = with Bus = Robot.new(wiring) {
-    detective.investigate(wiring.commands, effort, rumors_about(wiring, gossip))
-  }
-
+  findings = findings_for(wiring, effort, rumors_about(wiring, gossip))
   manual = write(findings, effort, "detective")
   file = robot_file.write(findings.machine, caveat(findings))
   saved = robot_file.parse(file)
@@ -216,10 +205,7 @@ test "each number in the checks is the one that was found" (
 ) {
   wiring = sketch.machine()
   effort = Effort { walks, depth, budget }
-  findings = with Bus = Robot.new(wiring) {
-    detective.investigate(wiring.commands, effort, rumors_about(wiring, gossip))
-  }
-
+  findings = findings_for(wiring, effort, rumors_about(wiring, gossip))
   manual = write(findings, effort, "detective")
   state_count = table_under(manual, "STATES").size - 1
   reached = findings.coverage.depth

@@ -67,6 +67,9 @@ pub fn Sketch.machine(self) -> Machine {
   )
 }
 
+// A number of walks or a depth that's small enough to leave many sketches half learned.
+pub type Few = Int where 0 <= it <= 3
+
 // The plans of some rumors, for whichever robot they're told of. Looking every step up in the
 // printed tables is slow, so the long ones are left to test/full_size.sh.
 pub type Gossip = List<Picks> where it.size <= 5

@@ -1,5 +1,6 @@
 // A robot that keeps its own account of what was done to it, to compare with the detective's.
 import ./machine { Machine }
+import ./probe { Bill }
 import ./registers { Bus, Command, Register, Value, Write }
 
 pub data Spy {
@@ -24,6 +25,11 @@ pub Spy is Bus {
     if register is :status { @observed.push(sent) }
     @wiring.reading(@wiring.run(0, sent)).value(register)
   }
+}
+
+// What the robot received, by the spy's own count.
+pub fn Spy.bill(self) -> Bill {
+  Bill { resets: @runs.size, pokes: @runs.sum(run => run.size) }
 }
 
 // Whether nothing was observed twice, and every run ended in a new observation.
