@@ -8,23 +8,49 @@ import ./samples { Sketch, combination_lock, dancing, difference, eyes, floor }
 type TightLimit = Int where 0 <= it <= 12
 type LockLength = Int where 6 <= it <= 18
 
+// Who's asked first for each counterexample.
+type Source = teacher | cross_check
+
+// A conjecture, the one that replaced it, and how the first was refuted.
+data Round { before: Machine, after: Machine, had_tiebreakers: Bool, refuted_by: Source }
+
+data Course { bill: Bill, tiebreakers: Size }
+
+// Learns a robot exactly, with a teacher who knows its wiring, and shows each round to `check`.
+fn teach(wiring: Machine, thrift: Thrift, first: Source, check: fn(Round)) -> Course {
+  with Bus = Robot.new(wiring) {
+    var lab = Lab.open(wiring.commands)
+    var table = Table.new(edit lab, thrift)
+    var machine = table.conjecture(edit lab)
+    loop {
+      found = if first is :cross_check { table.cross_check(edit lab, machine) } else { none }
+      sequence = difference(machine, wiring) else {
+        expect found is none
+        return Course { bill: lab.bill(), tiebreakers: table.tiebreakers.count() }
+      }
+
+      had_tiebreakers = table.tiebreakers.count() > 0
+      refuted_by: Source = if found is none { :teacher } else { :cross_check }
+      counterexample = found else lab.follow(notebook.start, sequence)
+      table.refine(edit lab, machine, counterexample)
+      before = replace(edit machine, table.conjecture(edit lab))
+      check(Round { before, after: machine, had_tiebreakers, refuted_by })
+    }
+  }
+}
+
+fn bill_for(wiring: Machine, thrift: Thrift) -> Bill {
+  teach(wiring, thrift, :teacher, _ => {}).bill
+}
+
 test "with a teacher who knows the wiring, each counterexample adds a state until it's exact" (
   sketch: Sketch,
   common_writes: TightLimit,
 ) {
   wiring = sketch.machine()
-  with Bus = Robot.new(wiring) {
-    var lab = Lab.open(wiring.commands)
-    var table = Table.new(edit lab, Thrift { common_writes })
-    var machine = table.conjecture(edit lab)
-    while difference(machine, wiring) is some(sequence) {
-      counterexample = lab.follow(notebook.start, sequence)
-      table.refine(edit lab, machine, counterexample)
-      previous_count = machine.state_count()
-      machine = table.conjecture(edit lab)
-      expect previous_count < machine.state_count() <= wiring.state_count()
-    }
-  }
+  _ = teach(wiring, Thrift { common_writes }, :teacher, round => {
+    expect round.before.state_count() < round.after.state_count() <= wiring.state_count()
+  })
 }
 
 test "a roundabout counterexample is cut down to the part that matters"
@@ -40,20 +66,6 @@ test "a roundabout counterexample is cut down to the part that matters"
   expect table.conjecture(edit lab) == combination_lock(3)
 }
 
-// Learns a robot exactly, with a teacher who knows its wiring.
-fn bill_for(wiring: Machine, thrift: Thrift) -> Bill {
-  with Bus = Robot.new(wiring) {
-    var lab = Lab.open(wiring.commands)
-    var table = Table.new(edit lab, thrift)
-    loop {
-      machine = table.conjecture(edit lab)
-      sequence = difference(machine, wiring) else return lab.bill()
-      counterexample = lab.follow(notebook.start, sequence)
-      table.refine(edit lab, machine, counterexample)
-    }
-  }
-}
-
 test "tiebreakers learn a floor for less than half the resets of a full table" {
   sparse = bill_for(floor(12, 12), Thrift { common_writes: 0 })
   full = bill_for(floor(12, 12), Thrift { common_writes: 1_000_000 })
@@ -61,26 +73,11 @@ test "tiebreakers learn a floor for less than half the resets of a full table" {
 }
 
 test "cross-checks find the whole of a floor, once there's a tiebreaker" {
-  wiring = floor(9, 7)
-  with Bus = Robot.new(wiring) {
-    var lab = Lab.open(wiring.commands)
-    var table = Table.new(edit lab, Thrift { common_writes: 0 })
-    var machine = table.conjecture(edit lab)
-    while difference(machine, wiring) is some(sequence) {
-      counterexample = if table.tiebreakers.count() == 0 {
-        expect table.cross_check(edit lab, machine) is none
-        lab.follow(notebook.start, sequence)
-      } else {
-        table.cross_check(edit lab, machine) else panic("the cross-check found nothing")
-      }
+  course = teach(floor(9, 7), Thrift { common_writes: 0 }, :cross_check, round => {
+    expect (round.refuted_by is :cross_check) == round.had_tiebreakers
+  })
 
-      table.refine(edit lab, machine, counterexample)
-      machine = table.conjecture(edit lab)
-    }
-
-    expect table.tiebreakers.count() > 10
-    expect table.cross_check(edit lab, machine) is none
-  }
+  expect course.tiebreakers > 10
 }
 
 // Opens to a random code. Each wrong write leads to a random earlier state if it's `fickle`, and
@@ -107,34 +104,25 @@ test "however little a row may spend, each counterexample adds a state or ends a
   tiebreak_writes: TightLimit,
 ) {
   wiring = random_lock(length, seed, fickle: true)
-  with Bus = Robot.new(wiring) {
-    var lab = Lab.open(wiring.commands)
-    var table = Table.new(edit lab, Thrift { common_writes, tiebreak_writes })
-    var machine = table.conjecture(edit lab)
-    var corrected = Set<(Int, State, Command)>()
-    while difference(machine, wiring) is some(sequence) {
-      counterexample =
-        table.cross_check(edit lab, machine) else lab.follow(notebook.start, sequence)
-      table.refine(edit lab, machine, counterexample)
-      previous = copy machine
-      machine = table.conjecture(edit lab)
-      expect previous.state_count() <= machine.state_count() <= wiring.state_count()
-      expect machine.routes().size == machine.state_count()
-      if machine.state_count() > previous.state_count() { continue }
+  var corrected = Set<(Int, State, Command)>()
+  _ = teach(wiring, Thrift { common_writes, tiebreak_writes }, :cross_check, round => {
+    states = round.after.state_count()
+    expect round.before.state_count() <= states <= wiring.state_count()
+    expect round.after.routes().size == states
+    if states > round.before.state_count() { return }
 
-      // With the same states, it can't go round in circles.
-      before = corrected.size
-      for state in 0..u32(machine.state_count()) {
-        for command in 0..u8(machine.commands.count) {
-          if machine.next(state, command) != previous.next(state, command) {
-            corrected.add((machine.state_count(), state, command))
-          }
+    // With the same states, it can't go round in circles.
+    known = corrected.size
+    for state in 0..u32(states) {
+      for command in 0..u8(wiring.commands.count) {
+        if round.after.next(state, command) != round.before.next(state, command) {
+          corrected.add((states, state, command))
         }
       }
-
-      expect corrected.size > before
     }
-  }
+
+    expect corrected.size > known
+  })
 }
 
 test "guesses learn a lock for less than half the pokes of trying every tiebreaker" {
