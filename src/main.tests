@@ -1,9 +1,12 @@
-// These tests run the real main on a simulated machine.
+// These tests run the real main on a simulated machine. After the helpers and the sample robots,
+// there's a section for each feature. What needs real links, pipes or streams is in test/.
 import shlex
 import server/scenarios {
   CommandResult, check_all_or_nothing, check_concurrent, read_file, run_command, write_file,
 }
 import ./samples { Few, Gossip, Sketch, blink, rumors_about }
+
+// --- Helpers -------------------------------------------------------------------------------------
 
 fn with_tool(scene: fn()) {
   scenarios.run(main, autostart: false, files: [("blink.robot", blink)], scene)
@@ -13,19 +16,151 @@ fn refusal(message: Str) -> CommandResult {
   CommandResult { exit_code: 2, stderr: "detective: {message}\n" }
 }
 
-test "a replay shows the registers after the reset and after each write" with scenarios {
+const golden_files = embed "golden/"
+
+// Returns the whole manual that's in golden/NAME.txt.
+fn golden(name: Str) -> Text {
+  file = golden_files.first_where(file => file.0 == "{name}.txt") else panic("there's no {name}")
+  file.1.utf8_lossy()
+}
+
+fn no_options() -> Options {
+  Options {
+    seed: none,
+    states: none,
+    commands: none,
+    secret: none,
+    robot: none,
+    replay: none,
+    rumors: [],
+    save: none,
+  }
+}
+
+// --- Sample robots, as their files ---------------------------------------------------------------
+
+// It dances at reset.
+const born = """
+  takes WHEELS=0 VOICE=3
+  state on 0 0 3 3 1 WHEELS=0:off
+  state off 0 0 0 0 0 VOICE=3:on
+
+  """
+
+// It dances at reset too, and takes writes to just one register.
+const jig = """
+  takes VOICE=0 VOICE=3
+  state jig 3 3 3 3 1 VOICE=0:rest
+  state rest 0 0 0 0 0 VOICE=3:jig
+
+  """
+
+// One write starts its dance, and the other ends it.
+const clap = """
+  takes ARMS=1 ARMS=2
+  state idle 0 0 0 0 0 ARMS=1:party
+  state party 3 3 3 3 1 ARMS=2:idle
+
+  """
+
+// Of its twelve writes, only one does anything.
+const two_cups = """
+  takes EYES=0 ARMS=0 WHEELS=0 VOICE=0 EYES=1 ARMS=1 WHEELS=1 VOICE=1 EYES=2 ARMS=2 WHEELS=2 VOICE=2
+  state ab 3 3 3 3 1 EYES=0:ba
+  state ba 0 0 0 0 0 EYES=0:ab
+
+  """
+
+// It shows nothing until it has had four right writes in a row.
+const short_lock = """
+  takes ARMS=1 VOICE=2
+  state a 0 0 0 0 0 ARMS=1:b
+  state b 0 0 0 0 0 ARMS=1:a VOICE=2:c
+  state c 0 0 0 0 0 ARMS=1:a VOICE=2:d
+  state d 0 0 0 0 0 ARMS=1:e VOICE=2:a
+  state e 0 3 0 3 1 ARMS=1:a VOICE=2:a
+
+  """
+
+// It has to hum before it spins.
+const spinning_top = """
+  takes VOICE=1 WHEELS=3
+  state calm 0 0 0 0 0 VOICE=1:hum
+  state hum 0 0 0 1 0 WHEELS=3:spin
+  state spin 0 0 3 1 1 VOICE=1:calm
+
+  """
+
+// Returns the file of a toy that dances after any `writes` writes.
+fn windup(writes: Int) -> Text {
+  var file = "takes EYES=0 ARMS=0\n"
+  for state in 0..=writes {
+    next = (state + 1) % (writes + 1)
+    file.add("state {state} 0 0 0 0 {Int(state == writes)} EYES=0:{next} ARMS=0:{next}\n")
+  }
+
+  file
+}
+
+// Returns the file of a lock that opens to these writes, and starts again after a wrong one.
+fn lock_with(code: [Str]) -> Text {
+  var file = "takes EYES=0 ARMS=0\n"
+  for state, right in code {
+    wrong = if right == "EYES=0" { "ARMS=0" } else { "EYES=0" }
+    file.add("state s{state} 0 0 0 0 0 {right}:s{state + 1} {wrong}:s0\n")
+  }
+
+  "{file}state s{code.size} 3 3 3 3 1\n"
+}
+
+// --- Generated robots ----------------------------------------------------------------------------
+
+test "with no options, it prints the manual that README.md shows" with scenarios {
   with_tool(() => {
-    expect run_command("--states 1 --secret 0 --replay arms=1").stdout.lines() == [
-      `after   EYES  ARMS  WHEELS  VOICE  STATUS  looks`,
-      `reset   0     0     0       0      0       /[-_-]\`,
-      `ARMS=1  0     0     0       0      0       /[-_-]\`,
-    ]
+    expect run_command("") == CommandResult { stdout: golden("default_manual") }
   })
 }
 
-test "a write that the robot doesn't accept is refused" with scenarios {
+test "the generator's defaults are the ones that the help gives" with scenarios {
   with_tool(() => {
-    expect run_command("--replay EYES=3") == refusal(`this robot doesn't accept the write "EYES=3"`)
+    expect run_command("--walks 0 --depth 0").stdout
+      .contains("`detective --seed 1 --states 16 --commands 12 --secret 3`")
+    help = run_command("--help").stdout.lines()
+    for (option, value) in [("--seed", 1), ("--states", 16), ("--commands", 12), ("--secret", 3)] {
+      expect help.any(line => line.contains("{option} N") and line.contains("({value} by default)"))
+    }
+  })
+}
+
+test "the same options print the same manual, and another seed doesn't" with scenarios {
+  with_tool(() => {
+    options = "--states 6 --commands 4 --walks 20"
+    first = run_command(options)
+    expect first.exit_code == 0 and first.stderr == "" and first.stdout.contains("it's dancing!")
+    expect run_command(options) == first
+    expect run_command("{options} --seed 2").stdout.cut_text("STATES").1
+      != first.stdout.cut_text("STATES").1
+  })
+}
+
+test "the manual reports the checks that the options asked for" with scenarios {
+  with_tool(() => {
+    options = "--states 6 --commands 4 --walks 7 --depth 1"
+    manual = run_command(options).stdout
+    expect manual.contains("predicted 7 random walks")
+      and manual.contains("up to 2 writes was tried")
+    expect run_command("{options} --budget 9").stdout.contains("The budget of 9 pokes ran out")
+  })
+}
+
+test "the command that the manual gives sets off the dance" with scenarios {
+  with_tool(() => {
+    robot_options = "--seed 5 --states 7 --commands 3 --secret 2"
+    manual = run_command("{robot_options} --walks 0").stdout
+    command = manual.lines().last() else panic("nothing was printed")
+    arguments = command.strip_prefix("  detective ") else panic("there's no command")
+    expect arguments.starts_with("{robot_options} --replay ")
+    expect run_command(arguments).stdout.ends_with(" DANCING\n")
   })
 }
 
@@ -45,53 +180,51 @@ test "a robot that can't be built is refused" with scenarios {
   })
 }
 
-const default_manual: [u8] = embed "golden/default_manual.txt"
+// --- Replays -------------------------------------------------------------------------------------
 
-test "with no options, it prints the manual that README.md shows" with scenarios {
+test "a replay shows the registers after the reset and after each write" with scenarios {
   with_tool(() => {
-    expect run_command("") == CommandResult { stdout: default_manual.utf8_lossy() }
+    expect run_command("--states 1 --secret 0 --replay arms=1").stdout.lines() == [
+      `after   EYES  ARMS  WHEELS  VOICE  STATUS  looks`,
+      `reset   0     0     0       0      0       /[-_-]\`,
+      `ARMS=1  0     0     0       0      0       /[-_-]\`,
+    ]
   })
 }
 
-test "the same options print the same manual, and another seed doesn't" with scenarios {
+test "a replay of no writes shows a dance at reset" with scenarios {
   with_tool(() => {
-    options = "--states 6 --commands 4 --walks 20"
-    first = run_command(options)
-    expect first.exit_code == 0 and first.stderr == "" and first.stdout.contains("it's dancing!")
-    expect run_command(options) == first
-    expect run_command("{options} --seed 2").stdout.cut_text("STATES").1
-      != first.stdout.cut_text("STATES").1
+    write_file("born.robot", born)
+    expect run_command("--robot born.robot --replay ''").stdout.ends_with(" DANCING\n")
   })
 }
 
-test "the command that the manual gives sets off the dance" with scenarios {
+test "a replay sets off a dance that's too long for the walks" with scenarios {
   with_tool(() => {
-    robot_options = "--seed 5 --states 7 --commands 3 --secret 2"
-    manual = run_command("{robot_options} --walks 0").stdout
-    command = manual.lines().last() else panic("nothing was printed")
-    arguments = command.strip_prefix("  detective ") else panic("there's no command")
-    expect arguments.starts_with("{robot_options} --replay ")
-    expect run_command(arguments).stdout.ends_with(" DANCING\n")
+    write_file("windup", windup(31))
+    thirty = "EYES=0 ARMS=0 ".repeat(15)
+    expect run_command("--robot windup --replay '{thirty} EYES=0'").stdout.ends_with(" DANCING\n")
   })
 }
 
-test "the manual reports the checks that the options asked for" with scenarios {
+test "a replay with a write that the robot doesn't accept is refused" with scenarios {
   with_tool(() => {
-    options = "--states 6 --commands 4 --walks 7 --depth 1"
-    manual = run_command(options).stdout
-    expect manual.contains("predicted 7 random walks")
-      and manual.contains("up to 2 writes was tried")
-    expect run_command("{options} --budget 9").stdout.contains("The budget of 9 pokes ran out")
+    expect run_command("--replay EYES=3") == refusal(`this robot doesn't accept the write "EYES=3"`)
   })
 }
 
-const blink_manual: [u8] = embed "golden/blink_manual.txt"
-const born_manual: [u8] = embed "golden/born_manual.txt"
-const lock_manual: [u8] = embed "golden/lock_manual.txt"
+test "a replay on a robot from a file knows just its writes" with scenarios {
+  with_tool(() => {
+    expect run_command("--robot blink.robot --replay 'EYES=1 EYES=0'")
+      == refusal(`this robot doesn't accept the write "EYES=0"`)
+  })
+}
+
+// --- Robot files ---------------------------------------------------------------------------------
 
 test "a robot from a file gets a manual with just its own writes" with scenarios {
   with_tool(() => {
-    expect run_command("--robot blink.robot") == CommandResult { stdout: blink_manual.utf8_lossy() }
+    expect run_command("--robot blink.robot") == CommandResult { stdout: golden("blink_manual") }
   })
 }
 
@@ -108,21 +241,16 @@ test "the same robot, written another way, gets the same manual" with scenarios 
       "state up 1 0 0 0 0 ARMS=3:party-time EYES=2:z",
     ]
     write_file("my toy.robot", lines.join("\r\n"))
-    expect run_command("--robot 'my toy.robot'") == CommandResult {
-      stdout: blink_manual.utf8_lossy().replace("blink.robot", "'my toy.robot'"),
-    }
+    expect run_command("--robot 'my toy.robot'")
+      == CommandResult { stdout: golden("blink_manual").replace("blink.robot", "'my toy.robot'") }
   })
 }
 
 test "a robot that dances at reset has a dance of 0 writes" with scenarios {
   with_tool(() => {
-    write_file(
-      "born.robot",
-      "takes WHEELS=0 VOICE=3\nstate on 0 0 3 3 1 WHEELS=0:off\nstate off 0 0 0 0 0 VOICE=3:on\n",
-    )
+    write_file("born.robot", born)
     expect run_command("--robot born.robot --walks 0 --depth 0")
-      == CommandResult { stdout: born_manual.utf8_lossy() }
-    expect run_command("--robot born.robot --replay ''").stdout.ends_with(" DANCING\n")
+      == CommandResult { stdout: golden("born_manual") }
   })
 }
 
@@ -138,28 +266,22 @@ test "the command that the manual gives runs, whatever the file is called" with 
   })
 }
 
-const top_manual: [u8] = embed "golden/top_manual.txt"
-
-const spinning_top = """
-  takes VOICE=1 WHEELS=3
-  state calm 0 0 0 0 0 VOICE=1:hum
-  state hum 0 0 0 1 0 WHEELS=3:spin
-  state spin 0 0 3 1 1 VOICE=1:calm
-
-  """
-
 test "a file may begin with a byte-order mark, and its name with a dash" with scenarios {
   with_tool(() => {
     write_file("-top", "\u{feff}{spinning_top}")
     expect run_command("--robot=-top --walks 0 --depth 1")
-      == CommandResult { stdout: top_manual.utf8_lossy().replace("--robot top", "--robot ./-top") }
+      == CommandResult { stdout: golden("top_manual").replace("--robot top", "--robot ./-top") }
   })
 }
 
-test "a replay on a robot from a file knows just its writes" with scenarios {
+test "bytes that aren't UTF-8 are fine in a comment, and malformed elsewhere" with scenarios {
   with_tool(() => {
-    expect run_command("--robot blink.robot --replay 'EYES=1 EYES=0'")
-      == refusal(`this robot doesn't accept the write "EYES=0"`)
+    latin: [u8] = [0xe9]
+    write_file("latin.robot", concat(["# caf", latin, "\n", blink]))
+    expect run_command("--robot latin.robot --replay EYES=1").exit_code == 0
+    write_file("latin.robot", concat([blink, "state caf", latin, " 0 0 0 0 0"]))
+    result = run_command("--robot latin.robot")
+    expect result.exit_code == 2 and result.stderr.starts_with("detective: latin.robot:6: ")
   })
 }
 
@@ -194,17 +316,6 @@ test "a file's first mistake is reported, but an unknown state comes last" with 
   })
 }
 
-test "bytes that aren't UTF-8 are fine in a comment, and malformed elsewhere" with scenarios {
-  with_tool(() => {
-    latin: [u8] = [0xe9]
-    write_file("latin.robot", concat(["# caf", latin, "\n", blink]))
-    expect run_command("--robot latin.robot --replay EYES=1").exit_code == 0
-    write_file("latin.robot", concat([blink, "state caf", latin, " 0 0 0 0 0"]))
-    result = run_command("--robot latin.robot")
-    expect result.exit_code == 2 and result.stderr.starts_with("detective: latin.robot:6: ")
-  })
-}
-
 test "--robot refuses the generator's options, even at their defaults" with scenarios {
   option = each("--seed 1", "--states 16", "--commands 12", "--secret 3", "--states 2")
   with_tool(() => {
@@ -214,22 +325,13 @@ test "--robot refuses the generator's options, even at their defaults" with scen
   })
 }
 
-test "the generator's defaults are the ones that the help gives" with scenarios {
-  with_tool(() => {
-    expect run_command("--walks 0 --depth 0").stdout
-      .contains("`detective --seed 1 --states 16 --commands 12 --secret 3`")
-    help = run_command("--help").stdout.lines()
-    for (option, value) in [("--seed", 1), ("--states", 16), ("--commands", 12), ("--secret", 3)] {
-      expect help.any(line => line.contains("{option} N") and line.contains("({value} by default)"))
-    }
-  })
-}
+// --- Saving --------------------------------------------------------------------------------------
 
 test "--save prints the usual manual, and saves a robot that can be replayed" with scenarios {
   with_tool(() => {
     write_file("learned.robot", "An older file. ".repeat(50))
     expect run_command("--robot blink.robot --save learned.robot")
-      == CommandResult { stdout: blink_manual.utf8_lossy() }
+      == CommandResult { stdout: golden("blink_manual") }
     expect read_file("learned.robot") == """
       # Exact if the robot has at most 5 states.
       takes EYES=1 EYES=2 ARMS=3
@@ -266,22 +368,11 @@ test "a saved file begins by saying how far it can be trusted" with scenarios {
 
 test "if saving fails, the manual is still printed" with scenarios {
   with_tool(() => {
-    write_file(
-      "lock.robot",
-      """
-        takes ARMS=1 VOICE=2
-        state a 0 0 0 0 0 ARMS=1:b
-        state b 0 0 0 0 0 ARMS=1:a VOICE=2:c
-        state c 0 0 0 0 0 ARMS=1:a VOICE=2:d
-        state d 0 0 0 0 0 ARMS=1:e VOICE=2:a
-        state e 0 3 0 3 1 ARMS=1:a VOICE=2:a
-
-        """,
-    )
+    write_file("lock.robot", short_lock)
     expect run_command("--robot lock.robot --walks 0 --save missing/learned.robot")
       == CommandResult {
         exit_code: 1,
-        stdout: lock_manual.utf8_lossy(),
+        stdout: golden("lock_manual"),
         stderr: "detective: the machine wasn't saved: missing/learned.robot: no such file or folder\n",
       }
   })
@@ -293,7 +384,7 @@ test "a save to a folder fails, and leaves the folder as it was" with scenarios 
     write_file("shelf/kept", "kept\n")
     expect run_command("--robot top --walks 0 --depth 1 --save shelf") == CommandResult {
       exit_code: 1,
-      stdout: top_manual.utf8_lossy(),
+      stdout: golden("top_manual"),
       stderr: "detective: the machine wasn't saved: shelf: it's a folder\n",
     }
 
@@ -309,17 +400,22 @@ test "nothing is saved if the robot's file can't be read" with scenarios {
   })
 }
 
-test "--save refuses a replay and the robot's own file" with scenarios {
+test "--save refuses a replay" with scenarios {
   with_tool(() => {
     result = run_command("--save out --replay ''")
     expect result.exit_code == 2 and result.stdout == "" and read_file("out") is none
     expect result.stderr.contains("--save can't be used with --replay")
-    for path in ["blink.robot", "./blink.robot"] {
-      expect run_command("--robot blink.robot --save {path}")
-        == refusal("--save names the robot's own file")
-    }
+  })
+}
 
-    expect read_file("blink.robot") == blink
+test "--save refuses the robot's own file" with scenarios {
+  (name, contents) = each(("blink.robot", Text(blink)), ("windup", windup(31)))
+  folder = each("", "./")
+  with_tool(() => {
+    write_file(name, contents)
+    expect run_command("--robot {name} --save {folder}{name}")
+      == refusal("--save names the robot's own file")
+    expect read_file(name) == contents
   })
 }
 
@@ -339,44 +435,38 @@ test "a save beside another save, or beside a reader, leaves a whole file" with 
   })
 }
 
-const blink_rumors: [u8] = embed "golden/blink_rumors.txt"
-const born_rumors: [u8] = embed "golden/born_rumors.txt"
-const clap_rumors: [u8] = embed "golden/clap_rumors.txt"
-const danceless_rumors: [u8] = embed "golden/danceless_rumors.txt"
+// --- Rumors --------------------------------------------------------------------------------------
+
+test "README.md's rumors bring the manual that it shows" with scenarios {
+  with_tool(() => {
+    secret = "EYES=1 ARMS=0 VOICE=0 ARMS=1 VOICE=2 ARMS=1 WHEELS=2"
+    expect run_command("--secret 5 --rumor '{secret}' --rumor arms=2")
+      == CommandResult { stdout: golden("default_rumors") }
+  })
+}
 
 test "each rumor gets a line, and one whose answers are known is free" with scenarios {
   with_tool(() => {
     expect run_command("--robot blink.robot --rumor 'EYES=1 ARMS=3 EYES=2' --rumor ARMS=3")
-      == CommandResult { stdout: blink_rumors.utf8_lossy() }
+      == CommandResult { stdout: golden("blink_rumors") }
   })
 }
 
 test "a rumor is tried to its end with no budget, and goes on the bill" with scenarios {
   with_tool(() => {
-    write_file(
-      "clap.robot",
-      """
-        takes ARMS=1 ARMS=2
-        state idle 0 0 0 0 0 ARMS=1:party
-        state party 3 3 3 3 1 ARMS=2:idle
-
-        """,
-    )
+    write_file("clap.robot", clap)
     rumors = "--rumor ' arms=2  Arms=2 arms=2 ARMS=2 ARMS=1 ARMS=2' --rumor ARMS=1"
     expect run_command("--robot clap.robot --walks 0 --budget 0 {rumors} --save learned.robot")
-      == CommandResult { stdout: clap_rumors.utf8_lossy() }
+      == CommandResult { stdout: golden("clap_rumors") }
     expect read_file("learned.robot")?.lines().last() == "state 1 3 3 3 3 1 ARMS=2:0"
   })
 }
 
 test "on a robot that dances at reset, a rumor takes 0 writes" with scenarios {
   with_tool(() => {
-    write_file(
-      "born.robot",
-      "takes VOICE=0 VOICE=3\nstate jig 3 3 3 3 1 VOICE=0:rest\nstate rest 0 0 0 0 0 VOICE=3:jig\n",
-    )
-    expect run_command("--robot born.robot --walks 0 --depth 0 --rumor VOICE=0")
-      == CommandResult { stdout: born_rumors.utf8_lossy() }
+    write_file("jig.robot", jig)
+    expect run_command("--robot jig.robot --walks 0 --depth 0 --rumor VOICE=0")
+      == CommandResult { stdout: golden("jig_rumors") }
   })
 }
 
@@ -385,7 +475,7 @@ test "a false rumor about a generated robot isn't an error" with scenarios {
     options = "--seed 3 --states 4 --commands 3 --secret 0 --walks 0 --depth 1"
     writes = "WHEELS=0 EYES=0 ARMS=0 ARMS=0 WHEELS=0 EYES=0 EYES=0 ARMS=0"
     expect run_command("{options} --rumor '{writes}'")
-      == CommandResult { stdout: danceless_rumors.utf8_lossy() }
+      == CommandResult { stdout: golden("danceless_rumors") }
   })
 }
 
@@ -403,28 +493,6 @@ test "a dance that only a rumor finds is in the manual and the saved file" with 
   })
 }
 
-const default_rumors: [u8] = embed "golden/default_rumors.txt"
-const long_lock_rumors: [u8] = embed "golden/long_lock_rumors.txt"
-
-test "README.md's rumors bring the manual that it shows" with scenarios {
-  with_tool(() => {
-    secret = "EYES=1 ARMS=0 VOICE=0 ARMS=1 VOICE=2 ARMS=1 WHEELS=2"
-    expect run_command("--secret 5 --rumor '{secret}' --rumor arms=2")
-      == CommandResult { stdout: default_rumors.utf8_lossy() }
-  })
-}
-
-// Returns the file of a lock that opens to these writes, and starts again after a wrong one.
-fn lock_with(code: [Str]) -> Text {
-  var file = "takes EYES=0 ARMS=0\n"
-  for state, right in code {
-    wrong = if right == "EYES=0" { "ARMS=0" } else { "EYES=0" }
-    file.add("state s{state} 0 0 0 0 0 {right}:s{state + 1} {wrong}:s0\n")
-  }
-
-  "{file}state s{code.size} 3 3 3 3 1\n"
-}
-
 test "a rumor opens a lock that's long enough to need tiebreakers" with scenarios {
   with_tool(() => {
     code: List<Str> = "101010001000100010010001110011010110011010111000".bytes.map(
@@ -432,46 +500,8 @@ test "a rumor opens a lock that's long enough to need tiebreakers" with scenario
     )
     write_file("lock48", lock_with(code))
     expect run_command("--robot lock48 --walks 0 --depth 0 --rumor '{code.join(" ")}'")
-      == CommandResult { stdout: long_lock_rumors.utf8_lossy() }
+      == CommandResult { stdout: golden("long_lock_rumors") }
   })
-}
-
-test "a bad rumor is refused, and nothing is saved" with scenarios {
-  (options, complaint) = each(
-    ("--robot blink.robot --rumor EYES=1 --rumor 'EYES=1 VOICE=2'", `accept the write "VOICE=2"`),
-    ("--rumor 'EYES=1 STATUS=1'", `accept the write "STATUS=1"`),
-    ("--rumor EYES=1,ARMS=1", `accept the write "EYES=1,ARMS=1"`),
-    ("--rumor ' '", "--rumor needs at least one write"),
-    ("--rumor EYES=1 --rumor ''", "--rumor needs at least one write"),
-    ("--rumor '\t\r\n'", "--rumor needs at least one write"),
-  )
-  save = each("", " --save out")
-  with_tool(() => {
-    result = run_command("{options}{save}")
-    expect result.exit_code == 2 and result.stdout == "" and read_file("out") is none
-    expect result.stderr.contains(complaint)
-  })
-}
-
-test "--rumor refuses a replay" with scenarios {
-  with_tool(() => {
-    result = run_command("--rumor EYES=1 --replay EYES=1")
-    expect result.exit_code == 2 and result.stdout == ""
-    expect result.stderr.contains("--rumor can't be used with --replay")
-  })
-}
-
-fn no_options() -> Options {
-  Options {
-    seed: none,
-    states: none,
-    commands: none,
-    secret: none,
-    robot: none,
-    replay: none,
-    rumors: [],
-    save: none,
-  }
 }
 
 // What a person would make of a replay, by looking down its STATUS column.
@@ -502,50 +532,55 @@ test "what the manual says of a rumor is what a replay shows" (
     == if lines.is_empty() { none } else { lines.join("\n") }
 }
 
-const windup_manual: [u8] = embed "golden/windup_manual.txt"
-const windup_rumors: [u8] = embed "golden/windup_rumors.txt"
-const unchecked_manual: [u8] = embed "golden/unchecked_manual.txt"
-const cups_manual: [u8] = embed "golden/cups_manual.txt"
-
-// Returns the file of a toy that dances after any `writes` writes.
-fn windup(writes: Int) -> Text {
-  var file = "takes EYES=0 ARMS=0\n"
-  for state in 0..=writes {
-    next = (state + 1) % (writes + 1)
-    file.add("state {state} 0 0 0 0 {Int(state == writes)} EYES=0:{next} ARMS=0:{next}\n")
-  }
-
-  file
+test "a bad rumor is refused, and nothing is saved" with scenarios {
+  (options, complaint) = each(
+    ("--robot blink.robot --rumor EYES=1 --rumor 'EYES=1 VOICE=2'", `accept the write "VOICE=2"`),
+    ("--rumor 'EYES=1 STATUS=1'", `accept the write "STATUS=1"`),
+    ("--rumor EYES=1,ARMS=1", `accept the write "EYES=1,ARMS=1"`),
+    ("--rumor ' '", "--rumor needs at least one write"),
+    ("--rumor EYES=1 --rumor ''", "--rumor needs at least one write"),
+    ("--rumor '\t\r\n'", "--rumor needs at least one write"),
+  )
+  save = each("", " --save out")
+  with_tool(() => {
+    result = run_command("{options}{save}")
+    expect result.exit_code == 2 and result.stdout == "" and read_file("out") is none
+    expect result.stderr.contains(complaint)
+  })
 }
+
+test "--rumor refuses a replay" with scenarios {
+  with_tool(() => {
+    result = run_command("--rumor EYES=1 --replay EYES=1")
+    expect result.exit_code == 2 and result.stdout == ""
+    expect result.stderr.contains("--rumor can't be used with --replay")
+  })
+}
+
+// --- The advice when no dance turns up -----------------------------------------------------------
 
 test "a dance that's too long for the walks brings the advice to try a rumor" with scenarios {
   with_tool(() => {
     write_file("windup", windup(31))
-    expect run_command("--robot windup") == CommandResult { stdout: windup_manual.utf8_lossy() }
+    expect run_command("--robot windup") == CommandResult { stdout: golden("windup_manual") }
+  })
+}
+
+test "the advice is still there after a rumor that's one write too short" with scenarios {
+  with_tool(() => {
+    write_file("windup", windup(31))
     thirty = "EYES=0 ARMS=0 ".repeat(15)
     expect run_command("--robot windup --walks 0 --rumor '{thirty}' --save out")
-      == CommandResult { stdout: windup_rumors.utf8_lossy() }
-    expect run_command("--robot windup --save ./windup")
-      == refusal("--save names the robot's own file")
-    expect run_command("--robot windup --replay '{thirty} EYES=0'").stdout.ends_with(" DANCING\n")
+      == CommandResult { stdout: golden("windup_rumors") }
   })
 }
 
 test "the advice is there even with no walks, but not once there's a dance" with scenarios {
   with_tool(() => {
     expect run_command("--seed 3 --states 4 --commands 3 --secret 0 --walks 0 --budget 0")
-      == CommandResult { stdout: unchecked_manual.utf8_lossy() }
-    write_file(
-      "cups",
-      """
-        takes EYES=0 ARMS=0 WHEELS=0 VOICE=0 EYES=1 ARMS=1 WHEELS=1 VOICE=1 EYES=2 ARMS=2 WHEELS=2 VOICE=2
-        state ab 3 3 3 3 1 EYES=0:ba
-        state ba 0 0 0 0 0 EYES=0:ab
-
-        """,
-    )
-    expect run_command("--robot cups --walks 0")
-      == CommandResult { stdout: cups_manual.utf8_lossy() }
+      == CommandResult { stdout: golden("unchecked_manual") }
+    write_file("cups", two_cups)
+    expect run_command("--robot cups --walks 0") == CommandResult { stdout: golden("cups_manual") }
   })
 }
 

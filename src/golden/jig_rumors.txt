@@ -1,5 +1,5 @@
 THE MISSING MANUAL
-for the toy robot of `detective --robot born.robot`
+for the toy robot of `detective --robot jig.robot`
 
 REGISTERS
 A write is only a request. Read the registers back to see what the robot is really doing.
@@ -46,4 +46,4 @@ The shortest known way to set it off takes 0 writes:
   reset  state 0  ~[*o*]~ @@  ...and it's dancing!
 
 See for yourself:
-  detective --robot born.robot --replay ''
+  detective --robot jig.robot --replay ''
