@@ -2,6 +2,7 @@
 # Investigates robots of the size that the spec names, and of the largest size, and replays what
 # their manuals say.
 set -eu
+. "$(dirname "$0")/manuals"
 
 # Prints the five registers after these writes, on the robot in $robot.
 registers_after() {
@@ -9,7 +10,7 @@ registers_after() {
 }
 
 check_dance() {
-  dance=$(sed -n "s/.*--replay '\(.*\)'/\1/p" manual)
+  dance=$(dance_in manual)
   test -n "$dance"
   test "$(registers_after "$dance")" = "3 3 3 3 1"
 
@@ -124,7 +125,8 @@ verdict_on() {
 
 # Only a rumor finds this dance. Each is about as long as one argument can be.
 robot="--seed 7 --states 600 --commands 12 --secret 4"
-secret=$("$PROGRAM" $robot --depth 3 | sed -n "s/.*--replay '\(.*\)'/\1/p")
+"$PROGRAM" $robot --depth 3 > manual
+secret=$(dance_in manual)
 "$PROGRAM" $robot --depth 1 | grep -q '^No dance turned up'
 noise=$(junk 15000)
 "$PROGRAM" $robot --depth 1 --rumor "$noise" --rumor "$secret$noise" > manual

@@ -1,10 +1,11 @@
 # Writes robots whose states nearly all read the same, and checks what it costs to learn them.
+. "$(dirname "$0")/manuals"
 
 # The twelve writes, for the awk programs below.
 writes='BEGIN { split("EYES ARMS WHEELS VOICE", r); printf "takes"
   for (c = 0; c < 12; c++) printf " %s", w[c] = r[1 + c % 4] "=" int(c / 4) }'
 
-# floor WIDTH HEIGHT wraps|walls. Four writes move it, and it dances on its home square.
+# floor WIDTH HEIGHT wraps|walls. Four writes move it, and it dances on the square where it starts.
 floor() {
   awk -v width="$1" -v height="$2" -v edge="$3" "$writes"'
     function along(at, size) {
@@ -88,6 +89,6 @@ learns() {
     { echo "$observations observations don't fit in $gigabytes GB"; exit 1; }
   grep -q "found $(grep -c '^state' robot) states" manual
   behave_alike robot learned
-  dance=$(sed -n "s/.*--replay '\(.*\)'/\1/p" manual)
+  dance=$(dance_in manual)
   "$PROGRAM" --robot robot --replay "$dance" | tail -n 1 | grep -q DANCING
 }
