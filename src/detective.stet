@@ -18,8 +18,8 @@ pub data Findings {
   coverage: Coverage,
   verdicts: List<Verdict>,
   lab: Lab,
-  // How many states each conjecture had. The last one is `machine`.
-  conjectures: List<Size>,
+  // How many machines were conjectured, of which the last is `machine`.
+  conjecture_count: Size,
 }
 
 // Whether these writes were tried on the robot from reset, and it showed what the machine says.
@@ -100,11 +100,11 @@ pub fn investigate(commands: CommandSet, effort: Effort, rumors: [Rumor] = []) -
   // The probe sends only the writes that it was attached with.
   claim before Probe.attach(taken) { taken == commands }
 
-  var lab = Lab.open(commands), rng = random.new(walk_seed), conjectures = List<Size>()
+  var lab = Lab.open(commands), rng = random.new(walk_seed), conjecture_count: Size = 0
   var table = Table.new(edit lab)
   loop {
     machine = table.conjecture(edit lab)
-    conjectures.push(machine.state_count())
+    conjecture_count += 1
     if table.cross_check(edit lab, machine) is some(entry) {
       table.refine(edit lab, machine, entry)
       continue
@@ -121,7 +121,7 @@ pub fn investigate(commands: CommandSet, effort: Effort, rumors: [Rumor] = []) -
       continue
     }
 
-    return Findings { machine, coverage, verdicts, lab, conjectures }
+    return Findings { machine, coverage, verdicts, lab, conjecture_count }
   }
 }
 

@@ -34,7 +34,7 @@ test "the machine reproduces all that the robot showed, and nothing was paid for
 test "a table with tiebreakers outlasts the budget, and pays for nothing twice" {
   wiring = floor(14, 14)
   (findings, spy) = spy_on(wiring, effort(walks: 100, budget: 1_000_000))
-  expect findings.conjectures.size > 150 and findings.coverage.depth is none
+  expect findings.conjecture_count > 150 and findings.coverage.depth is none
   expect difference(findings.machine, wiring) is none
   expect spy.saw_no_waste()
   expect findings.lab.bill() == spy.bill()
@@ -42,7 +42,8 @@ test "a table with tiebreakers outlasts the budget, and pays for nothing twice" 
 
 test "random walks open a short lock, which the table alone can't see" {
   lock = combination_lock(4)
-  expect findings_for(lock, effort(walks: 0)).conjectures == [1]
+  unwalked = findings_for(lock, effort(walks: 0))
+  expect unwalked.conjecture_count == 1 and unwalked.machine.state_count() == 1
   expect findings_for(lock, effort(walks: 50)).machine == lock
 }
 

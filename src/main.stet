@@ -83,7 +83,7 @@ fn load(options: Options) -> Subject {
 fn replay_on(subject: Subject, writes: Str) -> Text uses nothing {
   commands = subject.wiring.commands
   with Bus = Robot.new(subject.wiring) {
-    replay.transcript(replay.parse(writes, commands), commands)
+    replay.transcript(commands.parse_sequence(writes), commands)
   }
 }
 
@@ -96,7 +96,7 @@ data Report { manual: Text, machine: Machine, caveat: Text }
 fn report_on(subject: Subject, options: Options) -> Report uses nothing {
   commands = subject.wiring.commands
   effort = Effort { walks: options.walks, depth: options.depth, budget: options.budget }
-  rumors = options.rumors.map(writes => replay.parse(writes, commands))
+  rumors = options.rumors.map(writes => commands.parse_sequence(writes))
   findings = with Bus = Robot.new(subject.wiring) {
     detective.investigate(commands, effort, rumors)
   }
@@ -155,7 +155,7 @@ fn main() -> u8 {
         io.report(2, "detective: --save names {unquoted_line(refused.named)}")
       io.Error(unreadable) => io.report(1, "detective: {unquoted_line(unreadable.unquoted())}")
       BadFile(bad) => io.report(2, "detective: {unquoted_line(bad.message())}")
-      replay.UnknownWrite(write) =>
+      registers.UnknownWrite(write) =>
         io.report(2, "detective: this robot doesn't accept the write {write.text}")
     }
   }

@@ -160,7 +160,7 @@ fn bill(findings: Findings) -> Text {
   pokes = count(findings.lab.bill().pokes, "poke")
   """
     THE BILL
-    {resets} and {pokes} (register writes), for {count(findings.conjectures.size, "conjecture")}.
+    {resets} and {pokes} (register writes), for {count(findings.conjecture_count, "conjecture")}.
 
     """
 }

@@ -211,7 +211,7 @@ test "each number in the checks is the one that was found" (
   reached = findings.coverage.depth
   expect number_after(manual, "The detective found ") == state_count
   expect number_after(manual, "The tables predicted ") == findings.coverage.walks
-  expect number_after(manual, "(register writes), for ") == findings.conjectures.size
+  expect number_after(manual, "(register writes), for ") == findings.conjecture_count
   expect number_after(manual, "every sequence of up to ") == reached.map(hidden => hidden + 1)
   expect number_after(manual, "exact if the robot has at most ")
     == reached.map(hidden => state_count + hidden)

@@ -131,6 +131,18 @@ pub fn CommandSet.find(self, write: Write) -> Command? {
 
 pub fn CommandSet.parse(self, text: Str) -> Command? { @find(try parse_write(text)) }
 
+pub data UnknownWrite { text: Text }
+
+// Reads writes that are separated by spaces, as the manual prints them.
+pub fn CommandSet.parse_sequence(self, text: Str) -> List<Command> {
+  var sequence = List<Command>()
+  for word in text.words() {
+    sequence.push(@parse(word) else fail UnknownWrite { text: word })
+  }
+
+  sequence
+}
+
 pub fn CommandSet.text(self, command: Command) -> Text { @write(command).text() }
 
 pub fn CommandSet.sequence_text(self, sequence: [Command]) -> Text {

@@ -3,18 +3,6 @@ import unicode
 import ./portrait
 import ./registers { Bus, Command, CommandSet }
 
-pub data UnknownWrite { text: Text }
-
-// Reads writes that are separated by spaces, as the manual prints them.
-pub fn parse(text: Str, commands: CommandSet) -> List<Command> {
-  var sequence = List<Command>()
-  for word in text.words() {
-    sequence.push(commands.parse(word) else fail UnknownWrite { text: word })
-  }
-
-  sequence
-}
-
 // Returns a table of what the registers read after a reset, and after each write.
 pub fn transcript(sequence: [Command], commands: CommandSet) -> Text {
   Bus.reset()

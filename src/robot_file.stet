@@ -127,6 +127,8 @@ fn parse_register(line: Line, register: Register, word: Str) -> Value {
 
 // The states are named by their numbers, and a write that changes nothing is left out.
 pub fn write(machine: Machine, comment: Str) -> Text {
+  // Nothing proves that the text is built rightly. This holds because the text is read back below,
+  // and it's here so that a change which drops or weakens that check fails to prove.
   claim parse(result) == machine
 
   commands = machine.commands
@@ -143,6 +145,7 @@ pub fn write(machine: Machine, comment: Str) -> Text {
     text.add("\n")
   }
 
+  // A claim never runs, so this is what keeps a wrong text from being saved.
   is_faithful = (parse(text) == machine) catch _ { false }
   if not is_faithful {
     panic("the robot file wouldn't read back as the same machine")
