@@ -1,13 +1,26 @@
 # Toy Robot Detective
-Generates a simulated toy robot, or reads one from a file, and learns its hidden state machine only
-by resetting it, writing its registers and reading them back. It then prints a manual: the states,
-the transitions, how far the checks reached, the resets and pokes (register writes) that it spent,
-and the secret dance.
+This command works out how a toy robot behaves, and prints the manual that it never came with. It's
+for someone who has to write a driver for such a robot, and needs to know what each register write
+will do, and which writes set off the robot's secret dance.
+
+The robot is simulated. The command generates one, or reads yours from a file, and then learns its
+hidden states only by resetting it, writing its registers and reading them back. Experiments can
+miss a state that's hidden deeply enough, so the manual says how far its checks reached. The last
+section of this page says what's proved and what's only tested.
+
+## Getting a manual
+From the project's top folder, build the command, put it on your PATH and run it:
 
     stet build -o tmp/detective
-    tmp/detective
+    export PATH="$PWD/tmp:$PATH"
+    detective
 
-The manual ends like this:
+That investigates a generated robot of 16 states. Its manual lists the registers, the states, the
+state that each write leads to, and how far the checks reached. It ends with the bill, which is what
+the experiments cost, and the dance:
+
+    THE BILL
+    31,274 resets and 221,961 pokes (register writes), for 6 conjectures.
 
     THE SECRET DANCE
     The shortest known way to set it off takes 4 writes:
@@ -18,19 +31,22 @@ The manual ends like this:
       EYES=2  state 14  -[O~O]- <<
       ARMS=0  state 15  ~[*o*]~ @@  ...and it's dancing!
 
-Other things to try (`--help` lists every option):
+    See for yourself:
+      detective --seed 1 --states 16 --commands 12 --secret 3 --replay 'ARMS=2 ARMS=2 EYES=2 ARMS=0'
 
-    tmp/detective --replay 'ARMS=2 ARMS=2 EYES=2 ARMS=0'   # poke the robot yourself
-    tmp/detective --seed 7 --states 600                    # a large robot, in under a second
-    tmp/detective --secret 5                               # a dance that the checks miss
-    tmp/detective --secret 5 --depth 4                     # and deeper checks that find it
+Run that last line to send the writes yourself, and see what the registers read after each. Here are
+some other things to try, and `detective --help` lists every option.
+
+    detective --seed 7 --states 600    # a large robot, in under a second
+    detective --secret 5               # a dance that the checks miss
+    detective --secret 5 --depth 4     # and deeper checks that find it
 
 ## Rumors
 `--rumor WRITES` tries a sequence that's said to set off the dance. Its writes are typed as for
 `--replay`, and it may be given several times, for any robot and with `--save`. A random walk ends 30
 writes after its route, however many `--walks` there are, so this is how to try a longer sequence.
 
-    tmp/detective --secret 5 --rumor 'EYES=1 ARMS=0 VOICE=0 ARMS=1 VOICE=2 ARMS=1 WHEELS=2' --rumor arms=2
+    detective --secret 5 --rumor 'EYES=1 ARMS=0 VOICE=0 ARMS=1 VOICE=2 ARMS=1 WHEELS=2' --rumor arms=2
 
 The manual then has a line for each, just before the bill:
 
@@ -49,14 +65,19 @@ with 2, and so does `--rumor` with `--replay`.
 
 ## Robot files
 `--robot FILE` investigates a robot of your own, or pokes it with `--replay`. `--save FILE` prints
-the usual manual for any robot, and also saves the learned machine in the same format.
+the usual manual for any robot, and also saves the learned machine in the same format. This example
+writes a robot of three states, investigates it and saves what was learned:
 
+    cat > tmp/blink.robot <<'END'
     # A blink wakes it.
     takes EYES=1 EYES=2 ARMS=3
     state asleep 0 0 0 0 0 EYES=1:awake
     state awake 1 0 0 0 0 EYES=2:asleep ARMS=3:party
     state party 3 3 3 3 1 EYES=2:asleep
+    END
+    detective --robot tmp/blink.robot --save tmp/learned.robot
 
+A robot file follows these rules:
 - Words are separated by spaces or tabs, and lines may end in CRLF. Blank lines are skipped, and so
   are those whose first word begins with `#`.
 - One `takes` line comes first, with 2 to 16 different writes, in any order and either case.
@@ -77,7 +98,7 @@ names the file, with exit 1. `--save /dev/stdout` gives both texts.
 
 **One instant can't be guarded.** The name is looked at just before the save, which then writes a new
 file and renames it into place. A link or a move that's made between that look and the rename goes
-unnoticed, and can still cost the file.
+unnoticed, and can still cost the file. The rules of saving are in src/save.stet.
 
 ## How it works
 A robot has four registers to write (EYES, ARMS, WHEELS and VOICE) and a STATUS that says whether
@@ -90,10 +111,11 @@ would expose up to `--depth` hidden states (src/attack.stet). Each counterexampl
 the table, or corrects a guess. Answers are remembered (src/lab.stet), and testing stops after
 `--budget` pokes.
 
-A robot whose states nearly all read the same may need a column for each. So only the first columns
-are filled for every row. The rest are tiebreakers (src/tiebreak.stet), in which a row is tried only
-while it could be more than one state. If that gets too dear, the row guesses. Such a table is
-cross-checked before each attack, by sending every row the shortest way to another reading.
+A robot whose states nearly all read the same may need a column for each. So only the first ones,
+the common columns, are filled for every row. The rest are tiebreakers (src/tiebreak.stet), in which
+a row is tried only while it could be more than one state. If that gets too dear, the row guesses.
+Such a table is cross-checked before each attack, by sending every row the shortest way to another
+reading.
 
 ## What it costs
 Each level of depth multiplies the cost by the number of commands. A robot with 500 states and 12
@@ -105,8 +127,19 @@ A robot from a file can be much harder than a generated one. A rumor that the ma
 at most a reset and its own writes. Learning from one that refutes it isn't held to the budget, and
 costs more the longer the rumor stays among hidden states.
 
-These were measured with 12 writes and default options, and a slower or busier machine may take
-three times as long. test/hard_robots writes the floors, cups and locks.
+test/hard_robots writes three hard kinds of robot, which show nothing until they dance:
+- A floor is a robot that roams a grid of squares, and dances on the square where it starts.
+- Cups are swapped with their neighbors, and the robot dances when they're in order, as they are at
+  the start.
+- A lock dances once it has been sent its code, which is a long sequence of writes.
+
+**The floors and cups on this page all dance where they start.** One that dances far from its start
+may not be learned at all, since the detective may never see it do anything. A walled floor of 22 by
+18 squares that dances 22 moves from its start gets a manual of one state and no dance. Given those
+moves as a rumor, the detective finds all 396 states.
+
+The costs below were measured with 12 writes and default options, and a slower or busier machine may
+take three times as long.
 
 | Robot | Rumor | Time | Memory |
 |-|-|-:|-:|
@@ -139,7 +172,7 @@ The proofs say what holds of the findings if an investigation finishes, and not 
 how soon. **Reading the options, rumors and robot file is only tested, and so is the printed text.**
 The main claims are on `investigate` in src/detective.stet.
 
-**Proved:**
+**These things are proved:**
 - The detective records every observation: what the robot showed, and the writes that it had been
   sent since its reset. No record is ever changed or lost.
 - Each route, each write after a route and each step of the dance was tried on the robot from reset.
@@ -161,14 +194,14 @@ The main claims are on `investigate` in src/detective.stet.
   that's made after the investigation found nothing at stake. That this check recognizes the robot's
   file and the manual's is only tested.
 
-**Checked on every run.** If either is false, the program panics and prints no manual:
+**Two things are checked on every run.** If either is false, the program panics and prints no manual:
 - The learned machine reproduces every observation. The audit that checks this is proved to pass
   exactly the machines that do.
 - Every state of the learned machine has a route.
 
-**Checked on every save,** in the same way: the file's text reads back as the learned machine.
+**One more is checked on every save,** in the same way: the file's text reads back as the learned machine.
 
-**Proved of any findings that pass the two checks on every run:**
+**These are proved of any findings that pass the two checks on every run:**
 - Along the routes, the writes after them and the dance, the robot showed what the machine says.
 - No two routes lead to the same state of the robot, whatever the budget. It was given the same
   writes after both, and then read differently.
@@ -179,13 +212,14 @@ The main claims are on `investigate` in src/detective.stet.
 The proofs about the detective hold for any robot on the bus, and those about the simulated robot
 are separate. That the two fit together is only tested.
 
-**Enforced by the compiler:** the detective can't see the robot's wiring, and reaches the bus only
-through the lab's one probe, which can't be copied (package.stet). Nothing but the options and the
-robot file's contents goes into a robot or its manual, since that code can use no clock, file or
-outside source of chance. The program can reach only the files that `--robot` and `--save` name, and
-/dev/stdout, which it looks at to see where the manual is going.
+**The compiler enforces what the program can reach.** The detective can't see the robot's wiring,
+and reaches the bus only through the lab's one probe, which can't be copied (package.stet). Nothing
+but the options and the robot file's contents goes into a robot or its manual, since that code can
+use no clock, file or outside source of chance. The program can reach only the files that `--robot`
+and `--save` name, and /dev/stdout, which it looks at to see where the manual is going.
 
-**Only tested,** mostly on generated and drawn robots, against a spy's own record or the real wiring:
+**The rest is only tested,** mostly on generated robots and others that are drawn at random. The
+tests compare the results with the robot's real wiring, or with a spy's record of what it was sent.
 - The printed tables, the dance's walkthrough and its command, the bill, and the numbers in "How far
   the checks reached" agree with the robot. For 600 and 10,000 states, the dance and samples of the
   routes and transitions are replayed on the built program.
@@ -195,9 +229,10 @@ outside source of chance. The program can reach only the files that `--robot` an
   detective would have stopped, and change the machine and its checks only if they refute it.
 - A generated robot has the states and secret that were asked for, and `--replay` shows it truly.
 - A generated robot of 600 states takes no more than seconds.
-- Floors of up to 676 squares and up to six cups are learned exactly within 30 s, and locks of up to
-  500 writes within a minute, given their codes. Their memory was measured by hand, and the tests
-  limit the number of observations, which take nearly all of it.
+- Floors of up to 676 squares and up to six cups, if they dance where they start, are learned exactly
+  within 30 s. So are locks of up to 500 writes within a minute, given their codes as rumors. Their
+  memory was measured by hand, and the tests limit the number of observations, which take nearly all
+  of it.
 - On a toy that dances after any so many writes, a dance that the walks miss is longer than the
   manual's last line says a walk is, and a rumor finds it.
 - A file gives the robot that it describes, and a malformed one is refused with its line.
@@ -208,3 +243,5 @@ outside source of chance. The program can reach only the files that `--robot` an
 - The manual's commands run in a shell, whatever the file is called.
 - A save leaves the old file or the new one after a kill, a power cut or a failing disk. It replaces
   neither the robot's own file nor the manual's, even if links are made or files moved during the run.
+
+To check all of this, run `stet prove --thorough`, and then `stet test --thorough --scripts`.
